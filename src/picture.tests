@@ -1,16 +1,7 @@
 import random
+import ./blocks { block, seen_at }
 import ./border { Border }
 import ./figure { Color, Figure }
-
-fn block(color: Color, left: F64, top: F64, right: F64, bottom: F64) -> Piece {
-  corners = [(left, top), (right, top), (right, bottom), (left, bottom)]
-  Piece { color, shape: Polygon { corners: corners.map(((x, y)) => Point { x, y }) } }
-}
-
-// What a mirror shows that stands upright along x = offset and faces right.
-fn seen_at(offset: F64, pieces: [Piece]) -> Picture {
-  Picture.of(pieces, Stand { degrees: 0.0, offset })
-}
 
 fn Picture.outlines(self) -> List<Text> {
   @whole().map(piece => piece.shape.corners.map(p => "{p.x + 0.0},{p.y}").join(" "))
