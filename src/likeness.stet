@@ -33,9 +33,7 @@ fn span_across(shape: Polygon, y: F64) -> Span {
 }
 
 pub fn Scan.of(picture: Picture) -> Scan {
-  heights = picture.half.flat_map(piece => piece.shape.corners.map(corner => corner.y))
-  (some(top), some(bottom)) = (heights.min(), heights.max()) else return Scan { rows: [] }
-
+  (top, bottom) = picture.extent() else return Scan { rows: [] }
   var rows = List<Row>(), y = top + 0.5
   while y < bottom {
     var spans = [Span {}; 6]

@@ -1,16 +1,16 @@
 // Reads the command line, and prints what the other modules make.
 import cli
 import io
-import random
-import ./drawing
-import ./figure { Figure }
+import ./puzzle { Level, Puzzle }
+import ./sheet
 
 // Makes a puzzle to solve with a pocket mirror, and prints it as SVG.
 data Options {
-  seed: u32?,  // which puzzle to make; a new one if it's left out
+  seed: u32?,              // which puzzle to make; a new one if it's left out
+  level: Level = :medium,  // how many pieces and marks there are
 }
 
-Options is cli.Cli {}
+Options is cli.Cli { level as "--level" }
 
 // A seed that the program picks has at most six digits, so that it's easy to copy from paper.
 const fresh_seed_count = 1_000_000
@@ -18,9 +18,7 @@ const fresh_seed_count = 1_000_000
 fn main() -> u8 {
   options = cli.read<Options>("mirror-puzzle") catch e { return cli.report(e) }
   seed = options.seed else u32(Random.below(fresh_seed_count))
-  var rng = random.new(seed)
-  master = drawing.pieces(Figure.random(5, edit rng).pieces())
-  svg = drawing.page("Where does the mirror go?", drawing.placed(105.0, 50.0, master))
+  svg = sheet.draw(Puzzle.new(seed, options.level))
   io.write_stdout(svg) catch e { return io.report(1, "mirror-puzzle: {e}") }
 
   0

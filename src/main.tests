@@ -12,9 +12,19 @@ test "a seed always gives the same sheet, and another seed gives another" with s
   })
 }
 
+test "a level sets the number of marks, and the sheet names its puzzle" with scenarios {
+  (level, marks) = each(("easy", 8), ("medium", 12), ("hard", 16))
+  with_tool(() => {
+    svg = run_command("--seed 7 --level {level}").stdout
+    expect svg.contains(">{marks}</text>") and not svg.contains(">{marks + 1}</text>")
+    expect svg.contains(">F</text>") and not svg.contains(">G</text>")
+    expect svg.contains(">Puzzle 7, {level}</text>")
+  })
+}
+
 test "a wrong command line is refused" with scenarios {
   with_tool(() => {
-    for arguments in ["--seed -1", "--seed 4294967296", "--seed x", "extra"] {
+    for arguments in ["--seed -1", "--seed 4294967296", "--seed x", "--level expert", "extra"] {
       refused = run_command(arguments)
       expect refused.exit_code == 2 and refused.stdout == ""
     }

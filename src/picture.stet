@@ -37,6 +37,12 @@ pub fn Picture.of(pieces: [Piece], stand: Stand) -> Picture {
   }
 }
 
+// The y of the top and of the bottom, or none if the picture is blank.
+pub fn Picture.extent(self) -> (F64, F64)? {
+  heights = @half.flat_map(piece => piece.shape.corners.map(corner => corner.y))
+  (try heights.min(), try heights.max())
+}
+
 fn reflected(points: [Point]) -> List<Point> {
   points.map(p => Point { x: -p.x, y: p.y }).reversed()
 }

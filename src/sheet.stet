@@ -1,0 +1,57 @@
+// The page that each child gets. The figure and the pictures are all at full size.
+import markup
+import ./drawing { TextStyle, card_width, gray, margin }
+import ./geometry { Point }
+import ./picture { Picture, max_picture_width }
+import ./puzzle { Puzzle }
+
+const card_height = 57.0
+
+const instructions: [Str] = [
+  "Stand your mirror on the drawing, so that it",
+  "runs from one numbered dot to another.",
+  "Look at the drawing and the mirror together.",
+  "",
+  "Can you make each picture? You may need",
+  "to turn the page. Write down the two dots,",
+  "and a dot on the side that you look from.",
+]
+
+fn answer_box(y: F64, label: Str) -> Html {
+  caption = drawing.text(0.0, -1.0, label, TextStyle { size: 2.5, ink: gray })
+  drawing.placed(3.0, y, Html.join([caption, drawing.frame(12.0, 8.0)]))
+}
+
+// This takes the picture alone, so that nothing on a card can depend on its answer.
+fn card(picture: Picture) -> Html {
+  center_x = card_width - 2.5 - max_picture_width / 2.0
+  Html.join([
+    answer_box(17.0, "from"),
+    answer_box(31.0, "to"),
+    answer_box(45.0, "look from"),
+    drawing.placed(center_x, card_height / 2.0, drawing.centered(picture)),
+  ])
+}
+
+fn name_line(y: F64) -> Html {
+  Html.join([
+    drawing.text(margin, y, "Name", TextStyle { size: 3.8, ink: gray }),
+    drawing.line(Point { x: margin + 13.0, y }, Point { x: margin + card_width, y }, 0.2, gray),
+  ])
+}
+
+pub fn draw(puzzle: Puzzle) -> Text {
+  master = Html.join([
+    drawing.marked_border(puzzle.master.border, font_size: 4.0),
+    drawing.pieces(puzzle.master.figure.pieces()),
+  ])
+
+  content = Html.join([
+    drawing.paragraph(margin, 31.0, instructions, TextStyle { size: 3.8 }),
+    name_line(86.0),
+    drawing.placed(158.0, 50.0, master),
+    drawing.card_grid(puzzle.targets.map(target => card(target.picture)), 92.0, card_height),
+  ])
+
+  drawing.page("Where does the mirror go?", puzzle, content)
+}
