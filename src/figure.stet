@@ -55,3 +55,52 @@ pub fn Figure.random(piece_count: TileCount, edit rng: Rng) -> Figure {
     if total_area(figure.pieces()) >= min_coverage * pi * figure_radius.powi(2) { return figure }
   }
 }
+
+// The small changes to a figure that an impostor is made from.
+pub type Trick = swap_colors | move_piece
+
+pub type Change = swapped(Color, Color) | moved(Color)
+
+pub fn Change.colors(self) -> List<Color> {
+  match self {
+    :swapped(one, other) => [one, other]
+    :moved(color) => [color]
+  }
+}
+
+pub data Forgery { figure: Figure, change: Change }
+
+fn Figure.color_swaps(self) -> List<Forgery> {
+  var found = List<Forgery>()
+  for i, color in @colors {
+    for j in 0..i {
+      var colors = copy @colors
+      colors.swap(i, j)
+      found.push(Forgery { figure: Figure { ..self, colors }, change: :swapped(@colors[j], color) })
+    }
+  }
+
+  found
+}
+
+// The piece stays inside the figure's circle, or the size of a picture could give it away.
+fn Figure.piece_moves(self) -> List<Forgery> {
+  var found = List<Forgery>()
+  for i, color in @colors {
+    for place in tiling.other_places(@tiles, i) {
+      if @grid.place(place).corners.any(corner => corner.length() > figure_radius) { continue }
+      var tiles = copy @tiles
+      tiles[i] = place
+      found.push(Forgery { figure: Figure { ..self, tiles }, change: :moved(color) })
+    }
+  }
+
+  found
+}
+
+pub fn Figure.forgeries(self, trick: Trick) -> List<Forgery> {
+  match trick {
+    :swap_colors => @color_swaps()
+    :move_piece => @piece_moves()
+  }
+}

@@ -106,6 +106,25 @@ fn placements(shape: Tile, tiles: [Tile]) -> List<Tile> {
   found
 }
 
+fn hang_together(tiles: [Tile]) -> Bool {
+  var reached = copy tiles[..1]
+  while tiles.first_where(tile => not reached.has(tile) and reached.any(r => r.joins(tile)))
+      is some(next) {
+    reached.push(next)
+  }
+
+  reached.size == tiles.size
+}
+
+// The places where one tile could lie instead. There are none for a tile that holds others
+// together.
+pub fn other_places(tiles: [Tile], index: Size) -> List<Tile> {
+  rest = tiles[..index] + tiles[index + 1..]
+  if not hang_together(rest) { return [] }
+  placements(tiles[index], rest)
+    .filter(placed => not placed.corners.all(c => tiles[index].corners.has(c)))
+}
+
 pub type TileCount = Int where 2 <= it <= 6
 
 // Returns tiles of different shapes that hang together and don't overlap.

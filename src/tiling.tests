@@ -50,3 +50,12 @@ test "random tiles hang together, and no point is under two" (seed: u32, count: 
     for y in -48..48 { expect tiles.count(each => each.covers(x, y)) <= 1 }
   }
 }
+
+test "a tile at the end of a row can move, and one in the middle can't" {
+  row = [square, square.moved(2, 0), square.moved(4, 0)]
+  expect other_places(row, 1) == []
+
+  top_lefts =
+    Set.of(other_places(row, 0).map(placed => placed.corners.map(c => (c.x, c.y)).sorted()[0]))
+  expect top_lefts == Set.of([(2, -2), (4, -2), (6, 0), (2, 2), (4, 2)])
+}
