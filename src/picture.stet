@@ -1,6 +1,6 @@
 // What a mirror makes of a figure.
 import ./border { Stand }
-import ./figure { Piece, total_area }
+import ./figure { Color, Piece, total_area }
 import ./geometry { Point, Polygon }
 
 // A picture is stored as its right half, with the mirror along x = 0, so it's always symmetric.
@@ -36,6 +36,8 @@ pub fn Picture.of(pieces: [Piece], stand: Stand) -> Picture {
     }),
   }
 }
+
+pub fn Picture.shows(self, color: Color) -> Bool { @half.any(piece => piece.color == color) }
 
 // The y of the top and of the bottom, or none if the picture is blank.
 pub fn Picture.extent(self) -> (F64, F64)? {

@@ -1,7 +1,7 @@
 import random
 import ./blocks { block, seen_at }
 import ./border { Border }
-import ./figure { Color, Figure }
+import ./figure { Figure }
 
 fn Picture.outlines(self) -> List<Text> {
   @whole().map(piece => piece.shape.corners.map(p => "{p.x + 0.0},{p.y}").join(" "))

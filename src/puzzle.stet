@@ -1,7 +1,7 @@
 // Chooses the pictures for a sheet.
 import random { Rng }
 import ./border { Border, MarkCount, Mirror }
-import ./figure { Figure }
+import ./figure { Change, Figure, Forgery, Trick }
 import ./likeness { Percent, Scan, look_alike }
 import ./master { Master, view }
 import ./picture { Picture }
@@ -18,7 +18,7 @@ pub const target_count = 6
 // Two targets with this much in common never share a sheet.
 const nearly_alike_percent: Percent = 50
 
-pub type Answer = real(Mirror)
+pub type Answer = real(Mirror) | impostor(Change)
 
 pub data Target { picture: Picture, answer: Answer }
 
@@ -34,18 +34,52 @@ fn stands_out(picture: Picture, targets: [Target]) -> Bool {
   not targets.any(other => look_alike(Scan.of(other.picture), scan, nearly_alike_percent))
 }
 
-// Returns none if this figure doesn't have enough good pictures in it.
-fn choose_targets(master: Master, edit rng: Rng) -> List<Target>? {
-  var mirrors = master.border.mirrors(), targets = List<Target>()
-  rng.shuffle(edit mirrors)
-  for mirror in mirrors {
-    picture = view(master.figure, master.border, mirror)
-    if picture.is_presentable()
-        and stands_out(picture, targets)
-        and master.answers(picture) == [mirror] {
-      targets.push(Target { picture, answer: :real(mirror) })
-      if targets.size == target_count { return targets }
+fn real_target(master: Master, mirror: Mirror, earlier: [Target]) -> Target? {
+  picture = view(master.figure, master.border, mirror)
+  if not picture.is_presentable() or not stands_out(picture, earlier) { return none }
+  if master.answers(picture) != [mirror] { return none }
+  Target { picture, answer: :real(mirror) }
+}
+
+// An impostor is what a mirror would show if the figure were a little different. It has to be as
+// presentable as a real target, so that it looks like one.
+fn impostor(master: Master, mirror: Mirror, forgeries: [Forgery], earlier: [Target]) -> Target? {
+  for forgery in forgeries {
+    picture = view(forgery.figure, master.border, mirror)
+    if not forgery.change.colors().all(color => picture.shows(color)) { continue }
+    if not picture.is_presentable() or not stands_out(picture, earlier) { continue }
+    if master.answers(picture).is_empty() {
+      return Target { picture, answer: :impostor(forgery.change) }
     }
+  }
+
+  none
+}
+
+type Slot = Int where 0 <= it < target_count
+
+// Returns none if this figure doesn't have enough good pictures in it. Each mirror is used once, so
+// the picture that the impostor imitates is never beside it.
+fn choose_targets(
+  master: Master,
+  impostor_slot: Slot,
+  trick: Trick,
+  edit rng: Rng,
+) -> List<Target>? {
+  var mirrors = master.border.mirrors(), forgeries = master.figure.forgeries(trick)
+  rng.shuffle(edit mirrors)
+  rng.shuffle(edit forgeries)
+
+  var targets = List<Target>()
+  for mirror in mirrors {
+    found = if targets.size == impostor_slot {
+      impostor(master, mirror, forgeries, targets)
+    } else {
+      real_target(master, mirror, targets)
+    }
+
+    targets.push(found else continue)
+    if targets.size == target_count { return targets }
   }
 
   none
@@ -54,9 +88,14 @@ fn choose_targets(master: Master, edit rng: Rng) -> List<Target>? {
 pub fn Puzzle.new(seed: u32, level: Level) -> Puzzle {
   var rng = random.stream(seed, Int(level))
   border = Border { mark_count: level.mark_count }
+
+  // These are drawn once, so that retries don't favor whichever is easier to fill.
+  impostor_slot = rng.below(target_count)
+  trick = Trick.all[rng.below(Trick.all.size)]
+
   loop {
     master = Master.new(Figure.random(level.piece_count, edit rng), border)
-    targets = choose_targets(master, edit rng) else continue
+    targets = choose_targets(master, impostor_slot, trick, edit rng) else continue
     return Puzzle { seed, level, master, targets }
   }
 }

@@ -1,10 +1,26 @@
-test "each real target has the key's mirror as its only answer" (seed: u32, level: Level) {
+test "five targets have one answer each, and the impostor has none" (seed: u32, level: Level) {
   puzzle = Puzzle.new(seed, level)
   expect puzzle.targets.size == 6
+  expect puzzle.targets.count(target => target.answer is :impostor(_)) == 1
   for i, target in puzzle.targets {
     expect target.picture.is_presentable() and stands_out(target.picture, puzzle.targets[i + 1..])
     match target.answer {
       :real(mirror) => expect puzzle.master.answers(target.picture) == [mirror]
+      :impostor(_) => expect puzzle.master.answers(target.picture) == []
     }
   }
+}
+
+test "the impostor turns up on every card, and is made by either trick" {
+  var slots = Set<Int>(), changed_piece_counts = Set<Int>()
+  for seed in 0..24 {
+    for slot, target in Puzzle.new(u32(seed), :medium).targets {
+      if target.answer is :impostor(change) {
+        slots.add(slot)
+        changed_piece_counts.add(change.colors().size)
+      }
+    }
+  }
+
+  expect slots == Set.of([0, 1, 2, 3, 4, 5]) and changed_piece_counts == Set.of([1, 2])
 }

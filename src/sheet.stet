@@ -17,6 +17,8 @@ const instructions: [Str] = [
   "and a dot on the side that you look from.",
 ]
 
+const warning: [Str] = ["One picture is an impostor: no mirror can", "make it. Cross it out!"]
+
 fn answer_box(y: F64, label: Str) -> Html {
   caption = drawing.text(0.0, -1.0, label, TextStyle { size: 2.5, ink: gray })
   drawing.placed(3.0, y, Html.join([caption, drawing.frame(12.0, 8.0)]))
@@ -47,8 +49,9 @@ pub fn draw(puzzle: Puzzle) -> Text {
   ])
 
   content = Html.join([
-    drawing.paragraph(margin, 31.0, instructions, TextStyle { size: 3.8 }),
-    name_line(86.0),
+    drawing.paragraph(margin, 29.5, instructions, TextStyle { size: 3.8 }),
+    drawing.paragraph(margin, 72.0, warning, TextStyle { size: 3.8, is_bold: true }),
+    name_line(87.0),
     drawing.placed(158.0, 50.0, master),
     drawing.card_grid(puzzle.targets.map(target => card(target.picture)), 92.0, card_height),
   ])
