@@ -128,7 +128,7 @@ pub fn page(title: Str, puzzle: Puzzle, content: Html) -> Text {
   footer = text(
     page_width - margin,
     page_height - 7.5,
-    "Puzzle {puzzle.seed}, {puzzle.level.name}",
+    "Seed {puzzle.seed}, level {puzzle.level.name}",
     TextStyle { size: 2.8, anchor: :end, ink: gray },
   )
 

@@ -18,13 +18,26 @@ test "a level sets the number of marks, and the sheet names its puzzle" with sce
     svg = run_command("--seed 7 --level {level}").stdout
     expect svg.contains(">{marks}</text>") and not svg.contains(">{marks + 1}</text>")
     expect svg.contains(">F</text>") and not svg.contains(">G</text>")
-    expect svg.contains(">Puzzle 7, {level}</text>")
+    expect svg.contains(">Seed 7, level {level}</text>")
+  })
+}
+
+test "only the key has answers on it" with scenarios {
+  with_tool(() => {
+    answers = run_command("--seed 7 --key").stdout
+    expect answers.count(">Mirror from ") == 5 and answers.count(">Impostor<") == 1
+    expect answers.contains(">Seed 7, level medium<")
+
+    questions = run_command("--seed 7").stdout
+    expect not questions.contains("Mirror from") and not questions.contains("Impostor")
   })
 }
 
 test "a wrong command line is refused" with scenarios {
   with_tool(() => {
-    for arguments in ["--seed -1", "--seed 4294967296", "--seed x", "--level expert", "extra"] {
+    for arguments in [
+      "--seed -1", "--seed 4294967296", "--seed x", "--level expert", "--key", "extra",
+    ] {
       refused = run_command(arguments)
       expect refused.exit_code == 2 and refused.stdout == ""
     }

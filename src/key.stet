@@ -1,0 +1,101 @@
+// The page that the club's leader keeps. It has the sheet's cards in the same order.
+import markup
+import ./border { Border, Mirror, border_radius }
+import ./drawing { TextStyle, dark, margin, number }
+import ./figure { Change }
+import ./geometry { Point }
+import ./master { Master }
+import ./puzzle { Answer, Puzzle, Target }
+
+const card_height = 73.0
+const scale = 0.52
+const highlight = "#b5179e"
+
+const legend: [Str] = [
+  "The thick line is the mirror, and the shaded part is hidden behind it. Look from the eye.",
+  "The two dots may be written in either order, and any dot on the eye's side is right.",
+]
+
+// Covers the part of the circle that's behind the mirror.
+fn shade(border: Border, mirror: Mirror) -> Html {
+  from = border.position(mirror.from)
+  to = border.position(mirror.to)
+  large_arc = if border.stand(mirror).offset > 0.0 { 1 } else { 0 }
+  radius = number(border_radius)
+  """
+    <path d="M {number(to.x)} {number(to.y)} A {radius} {radius} 0 {large_arc} 1 {number(from.x)} {number(from.y)} Z" fill="#e4e7ec" fill-opacity="0.82"/>
+
+    """
+}
+
+fn eye(center: Point) -> Html {
+  lids: Html = """
+    <path d="M -5.5 0 Q 0 -6 5.5 0 Q 0 6 -5.5 0 Z" fill="white" stroke="{highlight}" stroke-width="0.8" stroke-linejoin="round"/>
+
+    """
+
+  drawing.placed(center.x, center.y, Html.join([
+    lids,
+    drawing.dot(Point { x: 0.0, y: 0.0 }, 2.0, highlight),
+  ]))
+}
+
+fn viewpoint(border: Border, mirror: Mirror) -> Int {
+  border.viewpoint(mirror) else panic("a mirror between neighboring marks doesn't cut the figure")
+}
+
+fn diagram(master: Master, answer: Answer) -> Html {
+  border = master.border
+  var svg = drawing.pieces(master.figure.pieces())
+  if answer is :real(mirror) {
+    svg.add(shade(border, mirror))
+    svg.add(drawing.line(border.position(mirror.from), border.position(mirror.to), 1.5, highlight))
+    svg.add(eye(border.position(viewpoint(border, mirror), border_radius + 15.0)))
+  }
+
+  svg.add(drawing.marked_border(border, font_size: 5.0))
+  svg
+}
+
+fn explanation(change: Change) -> Text {
+  match change {
+    :swapped(one, other) => "The {one.word} and the {other.word} have swapped."
+    :moved(color) => "The {color.word} piece has moved."
+  }
+}
+
+fn caption(border: Border, answer: Answer) -> Html {
+  (verdict, detail, ink) = match answer {
+    :real(mirror) => (
+      "Mirror from {min(mirror.from, mirror.to)} to {max(mirror.from, mirror.to)}",
+      "Look from {viewpoint(border, mirror)}.",
+      dark,
+    )
+    :impostor(change) => ("Impostor", explanation(change), highlight)
+  }
+
+  Html.join([
+    drawing.text(12.0, 7.4, verdict, TextStyle { size: 4.0, is_bold: true, ink }),
+    drawing.text(12.0, 12.6, detail, TextStyle { size: 3.1, ink }),
+  ])
+}
+
+fn scaled(content: Html) -> Html { "<g transform=\"scale({number(scale)})\">\n{content}</g>\n" }
+
+fn card(master: Master, target: Target) -> Html {
+  Html.join([
+    caption(master.border, target.answer),
+    drawing.placed(27.5, 44.0, scaled(diagram(master, target.answer))),
+    drawing.placed(72.0, 44.0, scaled(drawing.centered(target.picture))),
+  ])
+}
+
+pub fn draw(puzzle: Puzzle) -> Text {
+  cards = puzzle.targets.map(target => card(puzzle.master, target))
+  content = Html.join([
+    drawing.paragraph(margin, 29.5, legend, TextStyle { size: 3.6 }),
+    drawing.card_grid(cards, 44.0, card_height),
+  ])
+
+  drawing.page("Where does the mirror go? The key", puzzle, content)
+}
