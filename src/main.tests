@@ -1,5 +1,5 @@
 // These tests run the real main on a simulated machine.
-import server/scenarios { run_command }
+import server/scenarios { CommandResult, read_file, run_command, write_file }
 
 fn with_tool(scene: fn()) { scenarios.run(main, autostart: false, scene) }
 
@@ -33,10 +33,37 @@ test "only the key has answers on it" with scenarios {
   })
 }
 
+test "--out saves the same two pages that would be printed" with scenarios {
+  with_tool(() => {
+    expect run_command("--seed 7 --level easy --out club/monday")
+      == CommandResult { stdout: "Saved easy-7-sheet.svg and easy-7-key.svg in club/monday\n" }
+    expect read_file("club/monday/easy-7-sheet.svg") == run_command("--seed 7 --level easy").stdout
+    expect read_file("club/monday/easy-7-key.svg")
+      == run_command("--seed 7 --level easy --key").stdout
+  })
+}
+
+test "if the key can't be saved, the command fails and saves no sheet" with scenarios {
+  with_tool(() => {
+    write_file("club/easy-7-key.svg/in-the-way", "")
+    failed = run_command("--seed 7 --level easy --out club")
+    expect failed.exit_code == 1
+      and failed.stdout == ""
+      and failed.stderr.contains("easy-7-key.svg")
+    expect read_file("club/easy-7-sheet.svg") is none
+  })
+}
+
 test "a wrong command line is refused" with scenarios {
   with_tool(() => {
     for arguments in [
-      "--seed -1", "--seed 4294967296", "--seed x", "--level expert", "--key", "extra",
+      "--seed -1",
+      "--seed 4294967296",
+      "--seed x",
+      "--level expert",
+      "--key",
+      "--seed 1 --key --out club",
+      "extra",
     ] {
       refused = run_command(arguments)
       expect refused.exit_code == 2 and refused.stdout == ""
