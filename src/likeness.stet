@@ -1,7 +1,7 @@
 // Decides whether two pictures look alike, by laying one on the other.
 //
-// Both are symmetric, so their mirror lines have to coincide, and comparing right halves is enough.
-// That leaves sliding one along the line, either way up. The tests try other angles too.
+// Both are symmetric, so they're laid with their mirror lines together, and comparing right halves
+// is enough. That leaves sliding one along the line, either way up. The tests try other angles too.
 import ./geometry { Polygon }
 import ./picture { Picture }
 

@@ -1,5 +1,6 @@
 // These tests run the real main on a simulated machine.
 import server/scenarios { CommandResult, read_file, run_command, write_file }
+import ./solver
 
 fn with_tool(scene: fn()) { scenarios.run(main, autostart: false, scene) }
 
@@ -69,4 +70,53 @@ test "a wrong command line is refused" with scenarios {
       expect refused.exit_code == 2 and refused.stdout == ""
     }
   })
+}
+
+fn is_symmetric(card: [solver.Shape]) -> Bool {
+  corners = card.flat_map(shape => shape.corners.map(c => (shape.ink, c.x, c.y)))
+  corners.all(((ink, x, y)) => corners.any(c => c.0 == ink and c.1 == -x and c.2 == y))
+}
+
+// The solver's specks measure an area to within a few percent. So it asks 90% of a true match, and
+// allows five points above the program's own limits of 75% and 50%.
+fn check_by_solving(sheet_svg: Str, key_svg: Str) {
+  paper = solver.read_sheet(sheet_svg)
+  moves = solver.read_key(key_svg)
+  expect paper.cards.size == 6 and moves.size == 6 and moves.count(move => move is none) == 1
+
+  master = paper.specks(paper.master)
+  for i, card in paper.cards {
+    expect is_symmetric(card)
+    tracing = paper.tracing(card)
+    for earlier in paper.cards[..i] {
+      // Laid askew, any two views can match by about half, which is the figure itself. So the
+      // limit of 50% is for pictures that are upright or upside down.
+      other = paper.specks(earlier)
+      expect not tracing.matches(other, 0.55, angle_count: 2) and not tracing.matches(other, 0.8)
+    }
+
+    answer = moves[i].map(move => paper.facing(move))
+    for from, from_spot in paper.marks {
+      for to, to_spot in paper.marks {
+        if from == to { continue }
+        seen = solver.mirrored(master, from_spot, to_spot)
+        if answer == (from + 1, to + 1) {
+          expect tracing.matches(seen, 0.9)
+        } else {
+          expect not tracing.matches(seen, 0.8)
+        }
+      }
+    }
+  }
+}
+
+test "solving the printed sheet gives just the printed key's answers" (seed: u32, level: Level) {
+  set_time_limit(120s)
+  puzzle = Puzzle.new(seed, level)
+  check_by_solving(sheet.draw(puzzle), key.draw(puzzle))
+}
+
+test "a sheet whose cards D and E match by half when they're laid askew" {
+  puzzle = Puzzle.new(4294967295, :easy)
+  check_by_solving(sheet.draw(puzzle), key.draw(puzzle))
 }
