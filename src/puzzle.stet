@@ -3,7 +3,7 @@ import random { Rng }
 import ./border { Border, MarkCount, Mirror }
 import ./figure { Change, Figure, Forgery, Trick }
 import ./likeness { Percent, Scan, look_alike }
-import ./master { Master, view }
+import ./master { Master, could_be_mistaken, view }
 import ./picture { Picture }
 import ./tiling { TileCount }
 
@@ -22,19 +22,64 @@ pub type Answer = real(Mirror) | impostor(Change)
 
 pub data Target { picture: Picture, answer: Answer }
 
+// A real target is what its mirror shows, and no other marked mirror's view could be mistaken for
+// it. No marked mirror's view could be mistaken for an impostor.
+spec fn is_fair(target: Target, figure: Figure, border: Border) -> Bool {
+  match target.answer {
+    :real(answer) => border.is_marked(answer)
+      and identical(target.picture, view(figure, border, answer))
+      and every mirror: Mirror {
+        if border.is_marked(mirror) {
+          could_be_mistaken(target.picture, view(figure, border, mirror)) == (mirror == answer)
+        }
+      }
+    :impostor(_) => every mirror: Mirror {
+      if border.is_marked(mirror) {
+        not could_be_mistaken(target.picture, view(figure, border, mirror))
+      }
+    }
+  }
+}
+
+spec fn nearly_alike(a: Picture, b: Picture) -> Bool { look_alike(Scan.of(a), Scan.of(b), 50) }
+
+spec fn all_differ(targets: [Target]) -> Bool {
+  every i in 0..targets.size {
+    every j in 0..i { not nearly_alike(targets[j].picture, targets[i].picture) }
+  }
+}
+
+spec fn impostor_count(targets: [Target]) -> Int {
+  targets.count(target => target.answer is :impostor(_))
+}
+
+spec fn may_follow(target: Target, earlier: [Target], master: Master) -> Bool {
+  is_fair(target, master.figure, master.border)
+    and every other in earlier { not nearly_alike(other.picture, target.picture) }
+}
+
 pub type Puzzle {
   pub readonly seed: u32,
   pub readonly level: Level,
   pub readonly master: Master,
   pub readonly targets: List<Target>,
 }
+  claim @targets.size == 6 and impostor_count(@targets) == 1
+  claim every target in @targets { is_fair(target, @master.figure, @master.border) }
+  claim all_differ(@targets)
 
 fn stands_out(picture: Picture, targets: [Target]) -> Bool {
+  claim result == every other in targets { not nearly_alike(other.picture, picture) }
+
   scan = Scan.of(picture)
   not targets.any(other => look_alike(Scan.of(other.picture), scan, nearly_alike_percent))
 }
 
 fn real_target(master: Master, mirror: Mirror, earlier: [Target]) -> Target? {
+  claim if result is some(target) {
+    target.answer is :real(_) and may_follow(target, earlier, master)
+  }
+
   picture = view(master.figure, master.border, mirror)
   if not picture.is_presentable() or not stands_out(picture, earlier) { return none }
   if master.answers(picture) != [mirror] { return none }
@@ -44,6 +89,10 @@ fn real_target(master: Master, mirror: Mirror, earlier: [Target]) -> Target? {
 // An impostor is what a mirror would show if the figure were a little different. It has to be as
 // presentable as a real target, so that it looks like one.
 fn impostor(master: Master, mirror: Mirror, forgeries: [Forgery], earlier: [Target]) -> Target? {
+  claim if result is some(target) {
+    target.answer is :impostor(_) and may_follow(target, earlier, master)
+  }
+
   for forgery in forgeries {
     picture = view(forgery.figure, master.border, mirror)
     if not forgery.change.colors().all(color => picture.shows(color)) { continue }
@@ -66,12 +115,23 @@ fn choose_targets(
   trick: Trick,
   edit rng: Rng,
 ) -> List<Target>? {
+  claim if result is some(chosen) {
+    chosen.size == target_count
+      and impostor_count(chosen) == 1
+      and all_differ(chosen)
+      and every target in chosen { is_fair(target, master.figure, master.border) }
+  }
+
   var mirrors = master.border.mirrors(), forgeries = master.figure.forgeries(trick)
   rng.shuffle(edit mirrors)
   rng.shuffle(edit forgeries)
 
   var targets = List<Target>()
   for mirror in mirrors {
+    invariant targets.size < target_count and all_differ(targets)
+    invariant impostor_count(targets) == if targets.size > impostor_slot { 1 } else { 0 }
+    invariant every target in targets { is_fair(target, master.figure, master.border) }
+
     found = if targets.size == impostor_slot {
       impostor(master, mirror, forgeries, targets)
     } else {
