@@ -60,25 +60,78 @@ fn Row.shared_with(self, other: Row) -> Int {
 }
 
 // The area that has the same color in both, when row i of `a` lies on row i + shift of `b`.
+spec fn common_area(a: [Row], b: [Row], shift: Int) -> Int {
+  last = a.last() else return 0
+  below = b.get(a.size - 1 + shift)
+  common_area(a[..a.size - 1], b, shift)
+    + if below is some(row) { last.shared_with(row) } else { 0 }
+}
+
+proof fn nothing_in_common(a: [Row], b: [Row], shift: Int) {
+  require shift <= -a.size or shift >= b.size
+  claim common_area(a, b, shift) == 0
+
+  if a.size > 0 { nothing_in_common(a[..a.size - 1], b, shift) }
+}
+
 fn shared_area(a: [Row], b: [Row], shift: Int) -> Int {
+  claim result == common_area(a, b, shift)
+
   var shared = 0
-  for i in max(0, -shift)..min(a.size, b.size - shift) { shared += a[i].shared_with(b[i + shift]) }
+  for i, row in a {
+    invariant shared == common_area(a[..i], b, shift)
+
+    if b.get(i + shift) is some(below) { shared += row.shared_with(below) }
+  }
+
   shared
 }
 
 pub type Percent = Int where 1 <= it <= 100
 
+spec fn area(rows: [Row]) -> Int { rows.sum(row => row.covered()) }
+
+spec fn match_at(a: [Row], b: [Row], shift: Int, percent: Int) -> Bool {
+  100 * common_area(a, b, shift) >= percent * max(area(a), area(b))
+}
+
 fn can_slide_to_match(a: [Row], b: [Row], percent: Percent) -> Bool {
+  // No slide is missed, however far it goes.
+  claim result == any shift: Int { match_at(a, b, shift, percent) }
+
   larger = max(a.sum(row => row.covered()), b.sum(row => row.covered()))
   for shift in -a.size..b.size + 1 {
+    invariant every tried in -a.size..shift { not match_at(a, b, tried, percent) }
+
     if 100 * shared_area(a, b, shift) >= percent * larger { return true }
+  }
+
+  prove every shift: Int { not match_at(a, b, shift, percent) } by {
+    nothing_in_common(a, b, b.size)
+    if shift <= -a.size or shift >= b.size { nothing_in_common(a, b, shift) }
   }
 
   false
 }
 
+proof fn covers_itself(rows: [Row], count: Int) {
+  require 0 <= count <= rows.size
+  claim common_area(rows[..count], rows, 0) == area(rows[..count]) and area(rows[..count]) >= 0
+
+  if count > 0 { covers_itself(rows, count - 1) }
+}
+
 // Whether the two can be laid so that this much of the larger one has the same color in both.
 pub fn look_alike(a: Scan, b: Scan, percent: Percent) -> Bool {
+  claim result == any shift: Int {
+    match_at(a.rows, b.rows, shift, percent) or match_at(a.rows, b.rows.reversed(), shift, percent)
+  }
+
+  // Whatever the measure, the same picture twice is never let through, even upside down.
+  claim if a.rows == b.rows or a.rows == b.rows.reversed() { result }
+
+  proof covers_itself(a.rows, a.rows.size)
+  prove match_at(a.rows, a.rows, 0, percent)
   can_slide_to_match(a.rows, b.rows, percent)
     or can_slide_to_match(a.rows, b.rows.reversed(), percent)
 }
