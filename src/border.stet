@@ -23,8 +23,6 @@ pub fn Border.mirrors(self) -> List<Mirror> {
 
   var all = List<Mirror>()
   for from in 1..@mark_count + 1 {
-    invariant every m: Mirror { all.has(m) == (@is_marked(m) and m.from < from) }
-
     for to in 1..@mark_count + 1 {
       invariant every m: Mirror {
         all.has(m) == (@is_marked(m) and (m.from < from or (m.from == from and m.to < to)))

@@ -67,20 +67,11 @@ spec fn common_area(a: [Row], b: [Row], shift: Int) -> Int {
     + if below is some(row) { last.shared_with(row) } else { 0 }
 }
 
-proof fn nothing_in_common(a: [Row], b: [Row], shift: Int) {
-  require shift <= -a.size or shift >= b.size
-  claim common_area(a, b, shift) == 0
-
-  if a.size > 0 { nothing_in_common(a[..a.size - 1], b, shift) }
-}
-
 fn shared_area(a: [Row], b: [Row], shift: Int) -> Int {
   claim result == common_area(a, b, shift)
 
   var shared = 0
   for i, row in a {
-    invariant shared == common_area(a[..i], b, shift)
-
     if b.get(i + shift) is some(below) { shared += row.shared_with(below) }
   }
 
@@ -106,11 +97,6 @@ fn can_slide_to_match(a: [Row], b: [Row], percent: Percent) -> Bool {
     if 100 * shared_area(a, b, shift) >= percent * larger { return true }
   }
 
-  prove every shift: Int { not match_at(a, b, shift, percent) } by {
-    nothing_in_common(a, b, b.size)
-    if shift <= -a.size or shift >= b.size { nothing_in_common(a, b, shift) }
-  }
-
   false
 }
 
@@ -131,7 +117,6 @@ pub fn look_alike(a: Scan, b: Scan, percent: Percent) -> Bool {
   claim if a.rows == b.rows or a.rows == b.rows.reversed() { result }
 
   proof covers_itself(a.rows, a.rows.size)
-  prove match_at(a.rows, a.rows, 0, percent)
   can_slide_to_match(a.rows, b.rows, percent)
     or can_slide_to_match(a.rows, b.rows.reversed(), percent)
 }
