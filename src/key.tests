@@ -14,3 +14,12 @@ test "the shade runs clockwise from the mirror's end back to its start" {
 
 expect explanation(:swapped(:red, :light_blue)) == "The red and the light blue have swapped."
 expect explanation(:moved(:green)) == "The green piece has moved."
+
+test "a diagram has the mirror on its marks, and the eye on the side that's seen" {
+  master = Puzzle.new(1, :medium).master
+  from_right = diagram(master, :real(Mirror { from: 12, to: 6 })).xml()
+  expect from_right.contains(`<line x1="0" y1="-30" x2="0" y2="30"`)
+  expect from_right.contains("translate(45 0)")
+  expect diagram(master, :real(Mirror { from: 6, to: 12 })).xml().contains("translate(-45 0)")
+  expect not diagram(master, :impostor(:moved(:red))).xml().contains("<line")
+}

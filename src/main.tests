@@ -87,6 +87,7 @@ fn check_by_solving(sheet_svg: Str, key_svg: Str) {
   master = paper.specks(paper.master)
   for i, card in paper.cards {
     expect is_symmetric(card)
+    expect card.all(shape => shape.corners.all(corner => corner.x.abs() <= 36.0))
     tracing = paper.tracing(card)
     for earlier in paper.cards[..i] {
       // Laid askew, any two views can match by about half, which is the figure itself. So the
