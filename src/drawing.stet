@@ -122,7 +122,8 @@ pub fn card_grid(cards: [Html], top: F64, card_height: F64) -> Html {
   svg
 }
 
-// A whole SVG file. The foot of the page says which puzzle it's for.
+// A whole SVG file. Its foot says which puzzle it's for. It has its own margins, and a browser that
+// added more would print it on two pages.
 pub fn page(title: Str, puzzle: Puzzle, content: Html) -> Text {
   heading = text(margin, 20.0, title, TextStyle { size: 6.6, is_bold: true })
   footer = text(
@@ -132,9 +133,12 @@ pub fn page(title: Str, puzzle: Puzzle, content: Html) -> Text {
     TextStyle { size: 2.8, anchor: :end, ink: gray },
   )
 
+  // An Html literal can't have a style inside an svg. This one is fixed text, with no data in it.
+  print_style = markup.any_html(`<style>@page { margin: 0 }</style>`)
   svg: Html = """
     <svg xmlns="http://www.w3.org/2000/svg" width="{number(page_width)}mm" height="{number(page_height)}mm" viewBox="0 0 {number(page_width)} {number(page_height)}" font-family="Verdana, 'DejaVu Sans', sans-serif">
     <title>{title}</title>
+    {print_style}
     <rect width="100%" height="100%" fill="white"/>
     {heading}{content}{footer}</svg>
 

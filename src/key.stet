@@ -8,7 +8,7 @@ import ./master { Master }
 import ./puzzle { Answer, Puzzle, Target }
 
 const card_height = 73.0
-const scale = 0.52
+const scale = 0.5
 const highlight = "#b5179e"
 
 const legend: [Str] = [
@@ -85,7 +85,7 @@ fn scaled(content: Html) -> Html { "<g transform=\"scale({number(scale)})\">\n{c
 fn card(master: Master, target: Target) -> Html {
   Html.join([
     caption(master.border, target.answer),
-    drawing.placed(27.5, 44.0, scaled(diagram(master, target.answer))),
+    drawing.placed(27.0, 44.0, scaled(diagram(master, target.answer))),
     drawing.placed(72.0, 44.0, scaled(drawing.centered(target.picture))),
   ])
 }
