@@ -16,7 +16,7 @@
 - A figure's pieces all have different shapes and colors. At least one has no line of symmetry, so the figure has none either.
 - A picture is printed at the size that the mirror shows, with its mirror line upright and not drawn.
 - Every picture is cut by its mirror, has at least three colors and no slivers, and is at most 72 mm wide.
-- An impostor is the view of a figure in which two colors have swapped or one piece has moved, at even odds. The changed pieces show in it, and the true view from its mirror is never on the same sheet.
+- An impostor is the view of a figure in which two colors have swapped or one piece has moved, at even odds. The changed pieces show in it, and no picture on the sheet has the build of the true view from its mirror.
 - A seed is from 0 to 4294967295. One that the program picks has at most six digits.
 - `--key` needs `--seed`, and can't go with `--out`.
 - `--out` makes its folder if need be, and saves LEVEL-SEED-key.svg and then LEVEL-SEED-sheet.svg, replacing files of those names.

@@ -84,6 +84,9 @@ fn check_by_solving(sheet_svg: Str, key_svg: Str) {
   moves = solver.read_key(key_svg)
   expect paper.cards.size == 6 and moves.size == 6 and moves.count(move => move is none) == 1
 
+  // A piece that's cut is drawn once, and any other twice, so two builds never have the same inks.
+  expect Set.of(paper.cards.map(card => card.map(shape => shape.ink).sorted())).size == 6
+
   master = paper.specks(paper.master)
   for i, card in paper.cards {
     expect is_symmetric(card)
@@ -117,7 +120,7 @@ test "solving the printed sheet gives just the printed key's answers" (seed: u32
   check_by_solving(sheet.draw(puzzle), key.draw(puzzle))
 }
 
-test "a sheet whose cards D and E match by half when they're laid askew" {
+test "the largest seed, which once gave two cards that matched by half when laid askew" {
   puzzle = Puzzle.new(4294967295, :easy)
   check_by_solving(sheet.draw(puzzle), key.draw(puzzle))
 }

@@ -58,6 +58,18 @@ fn find_seam(shape: Polygon) -> Size? {
   none
 }
 
+// How a color shows in a picture: not at all, once across the middle, or once on each side.
+pub type Role = hidden | cut | doubled
+
+// Each color's role. Pictures with the same build look like one creature in two poses, even if
+// little of their area matches.
+pub fn Picture.build(self) -> List<Role> {
+  Color.all.map(color => match @half.first_where(piece => piece.color == color) {
+    none => Role.hidden
+    some(piece) => if find_seam(piece.shape) is none { Role.doubled } else { Role.cut }
+  })
+}
+
 // Both halves. A piece that meets its reflection is joined to it, since no outline shows there.
 pub fn Picture.whole(self) -> List<Piece> {
   var pieces = List<Piece>()

@@ -48,3 +48,9 @@ test "a presentable picture is cut, colorful, large enough, free of slivers and 
   )
   expect not seen_at(0.0, small).is_presentable()
 }
+
+test "a picture's build changes when the mirror moves to another piece, and not before" {
+  expect seen_at(12.0, flag).build() == [:doubled, :hidden, :hidden, :cut, :hidden, :hidden]
+  expect seen_at(18.0, flag).build() == seen_at(12.0, flag).build()
+  expect seen_at(8.0, flag).build() == [:doubled, :hidden, :hidden, :doubled, :cut, :hidden]
+}

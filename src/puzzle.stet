@@ -4,7 +4,7 @@ import ./border { Border, MarkCount, Mirror }
 import ./figure { Change, Figure, Forgery, Trick }
 import ./likeness { Percent, Scan, look_alike }
 import ./master { Master, could_be_mistaken, view }
-import ./picture { Picture }
+import ./picture { Picture, Role }
 import ./tiling { TileCount }
 
 pub table Level | mark_count: MarkCount | piece_count: TileCount {
@@ -41,7 +41,9 @@ spec fn is_fair(target: Target, figure: Figure, border: Border) -> Bool {
   }
 }
 
-spec fn nearly_alike(a: Picture, b: Picture) -> Bool { look_alike(Scan.of(a), Scan.of(b), 50) }
+spec fn nearly_alike(a: Picture, b: Picture) -> Bool {
+  a.build() == b.build() or look_alike(Scan.of(a), Scan.of(b), 50)
+}
 
 spec fn all_differ(targets: [Target]) -> Bool {
   every i in 0..targets.size {
@@ -70,6 +72,9 @@ pub type Puzzle {
 
 fn stands_out(picture: Picture, targets: [Target]) -> Bool {
   claim result == every other in targets { not nearly_alike(other.picture, picture) }
+
+  build = picture.build()
+  if targets.any(other => other.picture.build() == build) { return false }
 
   scan = Scan.of(picture)
   not targets.any(other => look_alike(Scan.of(other.picture), scan, nearly_alike_percent))
@@ -107,8 +112,7 @@ fn impostor(master: Master, mirror: Mirror, forgeries: [Forgery], earlier: [Targ
 
 type Slot = Int where 0 <= it < target_count
 
-// Returns none if this figure doesn't have enough good pictures in it. Each mirror is used once, so
-// the picture that the impostor imitates is never beside it.
+// Returns none if this figure doesn't have enough good pictures in it.
 fn choose_targets(
   master: Master,
   impostor_slot: Slot,
@@ -126,11 +130,16 @@ fn choose_targets(
   rng.shuffle(edit mirrors)
   rng.shuffle(edit forgeries)
 
-  var targets = List<Target>()
+  var targets = List<Target>(), true_builds = List<List<Role>>()
   for mirror in mirrors {
     invariant targets.size < target_count and all_differ(targets)
     invariant impostor_count(targets) == if targets.size > impostor_slot { 1 } else { 0 }
     invariant every target in targets { is_fair(target, master.figure, master.border) }
+
+    // Swapping colors changes a build but not an outline. So the build of the true view is used up
+    // too, and the impostor is never beside the picture that it imitates, or another pose of it.
+    true_build = view(master.figure, master.border, mirror).build()
+    if true_builds.has(true_build) { continue }
 
     found = if targets.size == impostor_slot {
       impostor(master, mirror, forgeries, targets)
@@ -139,6 +148,7 @@ fn choose_targets(
     }
 
     targets.push(found else continue)
+    true_builds.push(true_build)
     if targets.size == target_count { return targets }
   }
 

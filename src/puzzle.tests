@@ -24,3 +24,15 @@ test "the impostor turns up on every card, and is made by either trick" {
 
   expect slots == Set.of([0, 1, 2, 3, 4, 5]) and changed_piece_counts == Set.of([1, 2])
 }
+
+test "an impostor with its colors put back has no real target's build" (seed: u32, level: Level) {
+  targets = Puzzle.new(seed, level).targets
+  var builds = Set<List<Role>>()
+  for target in targets {
+    var build = target.picture.build()
+    if target.answer is :impostor(:swapped(one, other)) { build.swap(Int(one), Int(other)) }
+    builds.add(build)
+  }
+
+  expect builds.size == targets.size
+}
