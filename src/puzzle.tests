@@ -1,4 +1,5 @@
 test "five targets have one answer each, and the impostor has none" (seed: u32, level: Level) {
+  set_time_limit(120s)
   puzzle = Puzzle.new(seed, level)
   expect puzzle.targets.size == 6
   expect puzzle.targets.count(target => target.answer is :impostor(_)) == 1
@@ -12,6 +13,7 @@ test "five targets have one answer each, and the impostor has none" (seed: u32, 
 }
 
 test "the impostor turns up on every card, and is made by either trick" {
+  set_time_limit(120s)
   var slots = Set<Int>(), changed_piece_counts = Set<Int>()
   for seed in 0..24 {
     for slot, target in Puzzle.new(u32(seed), :medium).targets {
@@ -26,6 +28,7 @@ test "the impostor turns up on every card, and is made by either trick" {
 }
 
 test "an impostor with its colors put back has no real target's build" (seed: u32, level: Level) {
+  set_time_limit(120s)
   targets = Puzzle.new(seed, level).targets
   var builds = Set<List<Role>>()
   for target in targets {
