@@ -1,5 +1,6 @@
 // These tests run the real main on a simulated machine.
 import server/scenarios { CommandResult, read_file, run_command, write_file }
+import ./overlay
 import ./solver
 
 fn with_tool(scene: fn()) { scenarios.run(main, autostart: false, scene) }
@@ -123,4 +124,54 @@ test "solving the printed sheet gives just the printed key's answers" (seed: u32
 test "the largest seed, which once gave two cards that matched by half when laid askew" {
   puzzle = Puzzle.new(4294967295, :easy)
   check_by_solving(sheet.draw(puzzle), key.draw(puzzle))
+}
+
+// Lists each place where the printed shapes break the limits of 75% and 50%. The program's own
+// shapes aren't rounded, so these may be a tenth of a point over.
+fn broken_limits(sheet_svg: Str, key_svg: Str) -> List<Text> {
+  paper = solver.read_sheet(sheet_svg)
+  answers = solver.read_key(key_svg).map(move => move.map(each => paper.facing(each)))
+  cards = paper.cards.map(card => overlay.right_half(card))
+  letters = "ABCDEF".char_list()
+  var broken = List<Text>()
+  for i, card in cards {
+    for j, earlier in cards[..i] {
+      if overlay.reaches(card, earlier, 50.1) { broken.push("{letters[j]} is like {letters[i]}") }
+    }
+  }
+
+  for from, from_spot in paper.marks {
+    for to, to_spot in paper.marks {
+      if from == to { continue }
+      seen = overlay.in_front(paper.master, from_spot, to_spot)
+      for i, card in cards {
+        is_answer = answers[i] == (from + 1, to + 1)
+        if overlay.reaches(card, seen, if is_answer { 99.0 } else { 75.1 }) != is_answer {
+          broken.push("the key is wrong about {letters[i]} and the mirror {from + 1} to {to + 1}")
+        }
+      }
+    }
+  }
+
+  broken
+}
+
+test "sheets that once came too close to a limit are saved within the limits" with scenarios {
+  (level, seed) = each(
+    ("easy", 455),
+    ("medium", 378),
+    ("hard", 81),
+    ("hard", 475),
+    ("easy", 64),
+    ("easy", 4294967295),
+  )
+
+  with_tool(() => {
+    name = "{level}-{seed}"
+    expect run_command("--seed {seed} --level {level} --out club")
+      == CommandResult { stdout: "Saved {name}-sheet.svg and {name}-key.svg in club\n" }
+    sheet_svg = read_file("club/{name}-sheet.svg") else panic("the sheet is saved")
+    key_svg = read_file("club/{name}-key.svg") else panic("the key is saved")
+    expect broken_limits(sheet_svg, key_svg) == []
+  })
 }
