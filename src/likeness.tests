@@ -2,6 +2,8 @@ import random
 import ./blocks { block, seen_at }
 import ./border { Border }
 import ./figure { Color, Figure, Piece }
+import ./overlay
+import ./solver { Shape, Spot }
 
 fn scan(pieces: [Piece]) -> Scan { Scan.of(seen_at(0.0, pieces)) }
 
@@ -47,6 +49,34 @@ test "it doesn't matter which picture lies on top" (seed: u32, percent: Percent)
   for a in scans {
     for b in scans {
       expect look_alike(a, b, percent) == look_alike(b, a, percent)
+    }
+  }
+}
+
+fn shapes(picture: Picture) -> List<Shape> {
+  picture.half.map(piece => Shape {
+    ink: piece.color.ink,
+    corners: piece.shape.corners.map(corner => Spot { x: corner.x, y: corner.y }),
+  })
+}
+
+test "a match is never missed, and is overrated by less than three points" (seed: u32) {
+  set_time_limit(120s)
+  var rng = random.new(seed)
+  pieces = Figure.random(4 + rng.below(3), edit rng).pieces()
+  clock = Border { mark_count: 16 }
+  views = rng.sample(clock.mirrors(), 10).map(mirror => Picture.of(pieces, clock.stand(mirror)))
+  for a in views.filter(view => not view.half.is_empty()) {
+    for b in views {
+      exact = overlay.match_percent(shapes(a), shapes(b))
+      if exact.floor().to_int(1, 100) is some(reached) {
+        expect look_alike(Scan.of(a), Scan.of(b), reached)
+      }
+
+      // A sliver can be overrated by more, but it's only ever compared with a target.
+      if a.is_presentable() and (exact + 3.0).ceil().to_int(1, 100) is some(too_high) {
+        expect not look_alike(Scan.of(a), Scan.of(b), too_high)
+      }
     }
   }
 }

@@ -175,3 +175,9 @@ test "sheets that once came too close to a limit are saved within the limits" wi
     expect broken_limits(sheet_svg, key_svg) == []
   })
 }
+
+test "the printed shapes of any sheet keep the limits" (seed: u32, level: Level) {
+  set_time_limit(120s)
+  puzzle = Puzzle.new(seed, level)
+  expect broken_limits(sheet.draw(puzzle), key.draw(puzzle)) == []
+}
