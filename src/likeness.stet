@@ -2,121 +2,187 @@
 //
 // Both are symmetric, so they're laid with their mirror lines together, and comparing right halves
 // is enough. That leaves sliding one along the line, either way up. The tests try other angles too.
-import ./geometry { Polygon }
+//
+// A scan covers a little more than its picture, and never less. So a match may be overrated, by a
+// point or two, but it's never missed.
+import ./figure { Color, total_area }
+import ./geometry { Point }
 import ./picture { Picture }
 
-// A distance from the mirror, in tenths of a millimeter. No mirror is a border's width from a
-// piece.
-type Depth = Int where 0 <= it <= 600
+// A picture is cut into columns that run along the mirror, and they're measured in steps.
+const columns_per_mm = 10.0
+const steps_per_mm = 100.0
 
-// The stretch of a row that one color covers. A color has one convex piece, so it has one stretch.
-data Span { near: Depth = 0, far: Depth = 0 } where near <= far
+// A place along the mirror, in steps. No piece is a border's width from the middle.
+const max_step = 6000
+type Step = Int where -max_step <= it <= max_step
 
-// A strip across the picture, one millimeter tall, with a span for each Color.
-data Row { spans: [Span; 6] }
+// The stretch of a column that one color reaches. A color has one convex piece, so it has one
+// stretch. It's empty unless the top is above the bottom.
+data Span { top: Step = max_step, bottom: Step = -max_step }
 
-// A picture's right half, from top to bottom.
-pub type Scan { rows: List<Row> }
+// A picture's right half. It has a span for each Color in each column, from the mirror outward.
+// The area is the picture's own, in steps of one column, and not that of the spans.
+pub type Scan { spans: List<Span>, area: Size } where area <= spans.sum(span => span.length())
 
-fn span_across(shape: Polygon, y: F64) -> Span {
-  var crossings = List<Depth>()
-  for i, from in shape.corners {
-    to = shape.corner_after(i)
-    if (from.y <= y) != (to.y <= y) {
-      x = from.toward(to, (y - from.y) / (to.y - from.y)).x
-      crossings.push((10.0 * x).round().to_int(0, 600) else panic("a piece is inside the border"))
-    }
+fn Span.length(self) -> Int { max(@bottom - @top, 0) }
+
+fn to_step(whole: F64) -> Step {
+  whole.to_int(-max_step, max_step) else panic("a piece is inside the border")
+}
+
+fn to_column(whole: F64) -> Size {
+  whole.to_int(0, 600) else panic("a piece is inside the border")
+}
+
+// Stretches the color's spans over an edge, in each column that it crosses.
+fn cover(edit spans: List<Span>, color: Color, left: Point, right: Point) {
+  end = to_column(right.x.ceil())
+  spans.grow_to(end * Color.all.size, Span {})
+  slope = (right.y - left.y) / (right.x - left.x)
+  var enters = left.y
+  for column in to_column(left.x.floor())..end {
+    leaves = if column + 1 == end { right.y } else { left.y + slope * (F64(column + 1) - left.x) }
+    edit span = spans[column * Color.all.size + Int(color)]
+    span.top = min(span.top, to_step(min(enters, leaves).floor()))
+    span.bottom = max(span.bottom, to_step(max(enters, leaves).ceil()))
+    enters = leaves
   }
-
-  [one, other, ..] = crossings else return Span {}
-  Span { near: min(one, other), far: max(one, other) }
 }
 
 pub fn Scan.of(picture: Picture) -> Scan {
-  (top, bottom) = picture.extent() else return Scan { rows: [] }
-  var rows = List<Row>(), y = top + 0.5
-  while y < bottom {
-    var spans = [Span {}; 6]
-    for piece in picture.half { spans[Int(piece.color)] = span_across(piece.shape, y) }
-    rows.push(Row { spans })
-    y += 1.0
+  var spans = List<Span>()
+  for piece in picture.half {
+    corners = piece.shape.corners.map(p => Point { x: columns_per_mm * p.x, y: steps_per_mm * p.y })
+    for i, from in corners {
+      to = corners[(i + 1) % corners.size]
+      if from.x < to.x { cover(edit spans, piece.color, from, to) }
+      if to.x < from.x { cover(edit spans, piece.color, to, from) }
+    }
   }
 
-  Scan { rows }
+  area = (columns_per_mm * steps_per_mm * total_area(picture.half)).floor()
+  Scan { spans, area: area.to_int() else panic("a piece is inside the border") }
 }
 
-fn Row.covered(self) -> Int { @spans.sum(span => span.far - span.near) }
-
-fn Row.shared_with(self, other: Row) -> Int {
-  var shared = 0
-  for color, span in @spans {
-    shared += max(
-      min(span.far, other.spans[color].far) - max(span.near, other.spans[color].near),
-      0,
-    )
-  }
-
-  shared
+fn upside_down(spans: [Span]) -> List<Span> {
+  spans.map(span => Span { top: -span.bottom, bottom: -span.top })
 }
 
-// The area that has the same color in both, when row i of `a` lies on row i + shift of `b`.
-spec fn common_area(a: [Row], b: [Row], shift: Int) -> Int {
+// The length that's in both, when this one has slid down by `shift` steps.
+fn Span.shared_with(self, other: Span, shift: Int) -> Int {
+  max(min(@bottom + shift, other.bottom) - max(@top + shift, other.top), 0)
+}
+
+spec fn common_length(a: Span, b: Span, shift: Int) -> Int {
+  max(min(a.bottom + shift, b.bottom) - max(a.top + shift, b.top), 0)
+}
+
+// The area that has the same color in both, when `a` has slid down by `shift` steps.
+spec fn common_area(a: [Span], b: [Span], shift: Int) -> Int {
   last = a.last() else return 0
-  below = b.get(a.size - 1 + shift)
+  below = b.get(a.size - 1)
   common_area(a[..a.size - 1], b, shift)
-    + if below is some(row) { last.shared_with(row) } else { 0 }
+    + if below is some(span) { common_length(last, span, shift) } else { 0 }
 }
 
-fn shared_area(a: [Row], b: [Row], shift: Int) -> Int {
+fn shared_area(a: [Span], b: [Span], shift: Int) -> Int {
   claim result == common_area(a, b, shift)
 
   var shared = 0
-  for i, row in a {
-    if b.get(i + shift) is some(below) { shared += row.shared_with(below) }
+  for i, span in a {
+    if b.get(i) is some(below) { shared += span.shared_with(below, shift) }
   }
 
   shared
 }
 
-pub type Percent = Int where 1 <= it <= 100
+// The most that two scans could share if each span could slide by itself, and the most that one
+// step of a slide can add to what they do share.
+data Prospect { at_best: Size, gain_per_step: Size }
 
-spec fn area(rows: [Row]) -> Int { rows.sum(row => row.covered()) }
+fn Prospect.of(a: [Span], b: [Span]) -> Prospect {
+  claim every shift: Int { common_area(a, b, shift) <= result.at_best }
+  claim every from: Int, to: Int {
+    if from <= to {
+      common_area(a, b, to) <= common_area(a, b, from) + result.gain_per_step * (to - from)
+    }
+  }
 
-spec fn match_at(a: [Row], b: [Row], shift: Int, percent: Int) -> Bool {
-  100 * common_area(a, b, shift) >= percent * max(area(a), area(b))
+  var at_best = 0, gain_per_step = 0
+  for i, span in a {
+    invariant every shift: Int { common_area(a[..i], b, shift) <= at_best }
+    invariant every from: Int, to: Int {
+      if from <= to {
+        common_area(a[..i], b, to) <= common_area(a[..i], b, from) + gain_per_step * (to - from)
+      }
+    }
+
+    below = b.get(i) else continue
+    shorter = min(span.length(), below.length())
+    at_best += shorter
+    if shorter > 0 { gain_per_step += 1 }
+  }
+
+  Prospect { at_best, gain_per_step }
 }
 
-fn can_slide_to_match(a: [Row], b: [Row], percent: Percent) -> Bool {
+proof fn nothing_shared_far_apart(a: [Span], b: [Span], shift: Int) {
+  claim common_area(a, b, shift) >= 0
+  claim if shift <= -2 * max_step or shift >= 2 * max_step { common_area(a, b, shift) == 0 }
+}
+
+fn can_slide_to_share(a: [Span], b: [Span], wanted: Size) -> Bool {
   // No slide is missed, however far it goes.
-  claim result == any shift: Int { match_at(a, b, shift, percent) }
+  claim result == any shift: Int { common_area(a, b, shift) >= wanted }
 
-  larger = max(a.sum(row => row.covered()), b.sum(row => row.covered()))
-  for shift in -a.size..b.size + 1 {
-    invariant every tried in -a.size..shift { not match_at(a, b, tried, percent) }
+  prove every far: Int {
+    if far <= -2 * max_step or far >= 2 * max_step { common_area(a, b, far) == 0 }
+  } by {
+    nothing_shared_far_apart(a, b, far)
+  }
 
-    if 100 * shared_area(a, b, shift) >= percent * larger { return true }
+  prospect = Prospect.of(a, b)
+  if prospect.at_best < wanted { return false }
+
+  var shift = -2 * max_step
+  while shift < 2 * max_step {
+    invariant shift >= -2 * max_step and (wanted > 0 or shift == -2 * max_step)
+    invariant every tried in -2 * max_step..shift { common_area(a, b, tried) < wanted }
+
+    missing = wanted - shared_area(a, b, shift)
+    if missing <= 0 { return true }
+
+    // No shorter slide could make up what's missing.
+    shift += missing.ceil_div(prospect.gain_per_step)
   }
 
   false
 }
 
-proof fn covers_itself(rows: [Row], count: Int) {
-  require 0 <= count <= rows.size
-  claim common_area(rows[..count], rows, 0) == area(rows[..count]) and area(rows[..count]) >= 0
+pub type Percent = Int where 1 <= it <= 100
 
-  if count > 0 { covers_itself(rows, count - 1) }
+spec fn match_at(a: Scan, b: Scan, shift: Int, percent: Int) -> Bool {
+  100 * max(common_area(a.spans, b.spans, shift), common_area(a.spans, upside_down(b.spans), shift))
+    >= percent * max(a.area, b.area)
+}
+
+proof fn covers_itself(spans: [Span], count: Int) {
+  require 0 <= count <= spans.size
+  claim common_area(spans[..count], spans, 0) == spans[..count].sum(span => span.length())
+
+  if count > 0 { covers_itself(spans, count - 1) }
 }
 
 // Whether the two can be laid so that this much of the larger one has the same color in both.
 pub fn look_alike(a: Scan, b: Scan, percent: Percent) -> Bool {
-  claim result == any shift: Int {
-    match_at(a.rows, b.rows, shift, percent) or match_at(a.rows, b.rows.reversed(), shift, percent)
-  }
+  claim result == any shift: Int { match_at(a, b, shift, percent) }
 
   // Whatever the measure, the same picture twice is never let through, even upside down.
-  claim if a.rows == b.rows or a.rows == b.rows.reversed() { result }
+  claim if a.area == b.area and (a.spans == b.spans or a.spans == upside_down(b.spans)) { result }
 
-  proof covers_itself(a.rows, a.rows.size)
-  can_slide_to_match(a.rows, b.rows, percent)
-    or can_slide_to_match(a.rows, b.rows.reversed(), percent)
+  proof covers_itself(a.spans, a.spans.size)
+  wanted = (percent * max(a.area, b.area)).ceil_div(100)
+  can_slide_to_share(a.spans, b.spans, wanted)
+    or can_slide_to_share(a.spans, upside_down(b.spans), wanted)
 }
