@@ -5,6 +5,8 @@
 //
 // A scan covers a little more than its picture, and never less. So a match may be overrated, by a
 // point or two, but it's never missed.
+part between_steps
+
 import ./figure { Color, total_area }
 import ./geometry { Point }
 import ./picture { Picture }
@@ -74,17 +76,23 @@ fn Span.shared_with(self, other: Span, shift: Int) -> Int {
   max(min(@bottom + shift, other.bottom) - max(@top + shift, other.top), 0)
 }
 
-spec fn common_length(a: Span, b: Span, shift: Int) -> Int {
-  max(min(a.bottom + shift, b.bottom) - max(a.top + shift, b.top), 0)
+spec fn common_length(a: Span, b: Span, shift: Int, parts: Int) -> Int {
+  max(
+    min(parts * a.bottom + shift, parts * b.bottom) - max(parts * a.top + shift, parts * b.top),
+    0,
+  )
 }
 
-// The area that has the same color in both, when `a` has slid down by `shift` steps.
-spec fn common_area(a: [Span], b: [Span], shift: Int) -> Int {
+// The area that has the same color in both, when `a` has slid down by `shift`. To slide by a
+// fraction of a step, cut each step into `parts`. The shift and the area are then counted in those.
+spec fn fine_area(a: [Span], b: [Span], shift: Int, parts: Int) -> Int {
   last = a.last() else return 0
   below = b.get(a.size - 1)
-  common_area(a[..a.size - 1], b, shift)
-    + if below is some(span) { common_length(last, span, shift) } else { 0 }
+  fine_area(a[..a.size - 1], b, shift, parts)
+    + if below is some(span) { common_length(last, span, shift, parts) } else { 0 }
 }
+
+spec fn common_area(a: [Span], b: [Span], shift: Int) -> Int { fine_area(a, b, shift, 1) }
 
 fn shared_area(a: [Span], b: [Span], shift: Int) -> Int {
   claim result == common_area(a, b, shift)
@@ -162,9 +170,10 @@ fn can_slide_to_share(a: [Span], b: [Span], wanted: Size) -> Bool {
 
 pub type Percent = Int where 1 <= it <= 100
 
-spec fn match_at(a: Scan, b: Scan, shift: Int, percent: Int) -> Bool {
-  100 * max(common_area(a.spans, b.spans, shift), common_area(a.spans, upside_down(b.spans), shift))
-    >= percent * max(a.area, b.area)
+spec fn match_at(a: Scan, b: Scan, percent: Int, shift: Int, parts: Int) -> Bool {
+  upright = fine_area(a.spans, b.spans, shift, parts)
+  turned = fine_area(a.spans, upside_down(b.spans), shift, parts)
+  100 * max(upright, turned) >= percent * max(a.area, b.area) * parts
 }
 
 proof fn covers_itself(spans: [Span], count: Int) {
@@ -176,7 +185,16 @@ proof fn covers_itself(spans: [Span], count: Int) {
 
 // Whether the two can be laid so that this much of the larger one has the same color in both.
 pub fn look_alike(a: Scan, b: Scan, percent: Percent) -> Bool {
-  claim result == any shift: Int { match_at(a, b, shift, percent) }
+  claim result == any shift: Int { match_at(a, b, percent, shift, 1) }
+
+  // Nor is a match missed between two steps, at any fraction of the way.
+  claim every shift: Int, parts: Int {
+    if parts > 0 and match_at(a, b, percent, shift, parts) { result }
+  } by {
+    spec goal = percent * max(a.area, b.area)
+    whole_steps_are_enough(a.spans, b.spans, shift, parts, goal)
+    whole_steps_are_enough(a.spans, upside_down(b.spans), shift, parts, goal)
+  }
 
   // Whatever the measure, the same picture twice is never let through, even upside down.
   claim if a.area == b.area and (a.spans == b.spans or a.spans == upside_down(b.spans)) { result }
