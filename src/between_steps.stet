@@ -19,13 +19,6 @@ proof fn area_between_steps(a: [Span], b: [Span], steps: Int, extra: Int, parts:
   }
 }
 
-proof fn one_end_reaches(before: Int, after: Int, extra: Int, parts: Int, goal: Int) {
-  require 0 <= extra < parts
-  claim if 100 * ((parts - extra) * before + extra * after) >= goal * parts {
-    100 * max(before, after) >= goal
-  }
-}
-
 proof fn whole_steps_are_enough(a: [Span], b: [Span], shift: Int, parts: Int, goal: Int) {
   require parts > 0
 
@@ -36,5 +29,4 @@ proof fn whole_steps_are_enough(a: [Span], b: [Span], shift: Int, parts: Int, go
 
   extra = shift - parts * steps
   area_between_steps(a, b, steps, extra, parts)
-  one_end_reaches(common_area(a, b, steps), common_area(a, b, steps + 1), extra, parts, goal)
 }

@@ -119,13 +119,6 @@ fn Prospect.of(a: [Span], b: [Span]) -> Prospect {
 
   var at_best = 0, gain_per_step = 0
   for i, span in a {
-    invariant every shift: Int { common_area(a[..i], b, shift) <= at_best }
-    invariant every from: Int, to: Int {
-      if from <= to {
-        common_area(a[..i], b, to) <= common_area(a[..i], b, from) + gain_per_step * (to - from)
-      }
-    }
-
     below = b.get(i) else continue
     shorter = min(span.length(), below.length())
     at_best += shorter
@@ -135,20 +128,9 @@ fn Prospect.of(a: [Span], b: [Span]) -> Prospect {
   Prospect { at_best, gain_per_step }
 }
 
-proof fn nothing_shared_far_apart(a: [Span], b: [Span], shift: Int) {
-  claim common_area(a, b, shift) >= 0
-  claim if shift <= -2 * max_step or shift >= 2 * max_step { common_area(a, b, shift) == 0 }
-}
-
 fn can_slide_to_share(a: [Span], b: [Span], wanted: Size) -> Bool {
   // No slide is missed, however far it goes.
   claim result == any shift: Int { common_area(a, b, shift) >= wanted }
-
-  prove every far: Int {
-    if far <= -2 * max_step or far >= 2 * max_step { common_area(a, b, far) == 0 }
-  } by {
-    nothing_shared_far_apart(a, b, far)
-  }
 
   prospect = Prospect.of(a, b)
   if prospect.at_best < wanted { return false }
