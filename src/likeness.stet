@@ -3,8 +3,8 @@
 // Both are symmetric, so they're laid with their mirror lines together, and comparing right halves
 // is enough. That leaves sliding one along the line, either way up. The tests try other angles too.
 //
-// A scan covers a little more than its picture, and never less. So a match may be overrated, by a
-// point or two, but it's never missed.
+// A scan covers a little more than its picture, and never less. So a match may be overrated, by
+// about a point, but it's never missed.
 part between_steps
 
 import ./figure { Color, total_area }

@@ -60,7 +60,7 @@ fn shapes(picture: Picture) -> List<Shape> {
   })
 }
 
-test "a match is never missed, and is overrated by less than three points" (seed: u32) {
+test "a match is never missed, and is overrated by less than two points" (seed: u32) {
   set_time_limit(120s)
   var rng = random.new(seed)
   pieces = Figure.random(4 + rng.below(3), edit rng).pieces()
@@ -74,7 +74,7 @@ test "a match is never missed, and is overrated by less than three points" (seed
       }
 
       // A sliver can be overrated by more, but it's only ever compared with a target.
-      if a.is_presentable() and (exact + 3.0).ceil().to_int(1, 100) is some(too_high) {
+      if a.is_presentable() and (exact + 2.0).ceil().to_int(1, 100) is some(too_high) {
         expect not look_alike(Scan.of(a), Scan.of(b), too_high)
       }
     }
