@@ -1,18 +1,21 @@
 # Notes
 
 ## Open questions
-- SPEC.md doesn't say how different is "visibly", or how close is "nearly alike". README.md gives the limits that were chosen, 75% and 50%. They look right on screen, but nobody has tried them with children.
-- The impostor is checked against the marked lines, as SPEC.md asks. A mirror that stands between the dots isn't checked.
+None.
 
 ## Rules that must always hold
 1. Every real picture can be made: stand the mirror where the key says, look from the side that it says, and there it is.
-2. A real picture has only one answer. No other marked line or side makes anything that looks like it.
-3. Every sheet has exactly one impostor, and no marked line or side makes anything that looks like it.
+2. A real picture has only one answer. Only its own line and side match it by 75% or more.
+3. Every sheet has exactly one impostor, and no marked line or side makes anything that matches it by 75% or more.
 4. The impostor doesn't give itself away. It's symmetric, like the real pictures, and only the key says which it is.
-5. No two pictures on a sheet look nearly alike.
+5. No two pictures on a sheet look nearly alike, or match by 50% or more.
 6. The same seed and level always give the same puzzle, so a key belongs to its sheet.
 
+The limits are on the printed shapes. A match is the area that has the same color in both pictures, over the area of the larger, with their mirror lines together, either way up, and slid along that line by any distance at all. A tenth of a point is allowed for the rounding of printed coordinates.
+
 ## Other rules
+- A picture that's a little under a limit may be turned down too.
+- Pictures are checked against the marked lines only, and not against a mirror that stands between the dots.
 - A figure's pieces all have different shapes and colors. At least one has no line of symmetry, so the figure has none either.
 - A picture is printed at the size that the mirror shows, with its mirror line upright and not drawn.
 - Every picture is cut by its mirror, has at least three colors and no slivers, and is at most 72 mm wide.
