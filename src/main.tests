@@ -14,6 +14,21 @@ test "a seed always gives the same sheet, and another seed gives another" with s
   })
 }
 
+// test/same_puzzles.sh holds many more seeds to their shapes as well.
+test "a seed has the answers that it had in earlier builds" with scenarios {
+  (level, kept) = each(
+    ("easy", "2-7 from 4, 2-6 from 8, 5-8 from 2, 1-5 from 3, impostor, 3-7 from 1"),
+    ("medium", "1-7 from 4, 3-10 from 12, 1-7 from 10, 1-8 from 4, impostor, 6-12 from 3"),
+    ("hard", "7-16 from 11, 4-11 from 15, 8-14 from 3, 2-11 from 6, impostor, 6-16 from 11"),
+  )
+
+  with_tool(() => {
+    moves = solver.read_key(run_command("--seed 7 --level {level} --key").stdout)
+    answers = moves.map(move => move.map(m => "{m.from}-{m.to} from {m.eye}") else "impostor")
+    expect answers.join(", ") == kept
+  })
+}
+
 test "a level sets the number of marks, and the sheet names its puzzle" with scenarios {
   (level, marks) = each(("easy", 8), ("medium", 12), ("hard", 16))
   with_tool(() => {
