@@ -3,7 +3,8 @@ import ./blocks { block, seen_at }
 import ./border { Border }
 import ./figure { Color, Figure, Piece }
 import ./overlay
-import ./solver { Shape, Spot }
+import ./layout { Shape }
+import ./printer { Spot }
 
 fn scan(pieces: [Piece]) -> Scan { Scan.of(seen_at(0.0, pieces)) }
 

@@ -1,5 +1,6 @@
 // These tests run the real main on a simulated machine.
 import server/scenarios { CommandResult, read_file, run_command, write_file }
+import ./layout { Shape }
 import ./overlay
 import ./solver
 
@@ -88,7 +89,7 @@ test "a wrong command line is refused" with scenarios {
   })
 }
 
-fn is_symmetric(card: [solver.Shape]) -> Bool {
+fn is_symmetric(card: [Shape]) -> Bool {
   corners = card.flat_map(shape => shape.corners.map(c => (shape.ink, c.x, c.y)))
   corners.all(((ink, x, y)) => corners.any(c => c.0 == ink and c.1 == -x and c.2 == y))
 }

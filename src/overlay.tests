@@ -1,6 +1,7 @@
 // Measures the match between two symmetric pictures exactly, by intersecting their polygons. Like
 // the solver, it uses none of the program's code. A picture is given as its right half.
-import ./solver { Shape, Spot }
+import ./layout { Shape }
+import ./printer { Spot }
 
 // Positive on one side of the line and negative on the other.
 fn side(from: Spot, to: Spot, spot: Spot) -> F64 {

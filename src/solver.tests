@@ -1,43 +1,22 @@
 // Solves a printed sheet the slow way, as a cloud of colored specks. It reads only the SVG, and
 // uses none of the program's code. It also turns pictures every way, which the program doesn't.
 import math { tau }
+import ./layout { Layout, Region, Shape }
+import ./printer { Spot }
 
-pub data Spot { x: F64, y: F64 }
-pub data Shape { ink: Text, corners: List<Spot> }
 pub data Speck { ink: Int, spot: Spot }
 
 // Inks are numbered by their place in the master drawing. The marks are in numerical order.
 pub data Sheet { marks: List<Spot>, master: List<Shape>, cards: List<List<Shape>> }
 
-fn between(text: Str, before: Str, after: Str) -> Str {
-  rest = text.cut_text(before).1 else panic("no {before} in {text}")
-  rest.cut_text(after).0
-}
-
-fn float(text: Str) -> F64 { text.to_float() else panic("{text} isn't a number") }
-
-fn attribute(tag: Str, name: Str) -> F64 { float(between(tag, " {name}=\"", "\"")) }
-
 pub fn read_sheet(svg: Str) -> Sheet {
-  var marks = List<Spot>(), drawings = List<List<Shape>>()
-  lines = svg.lines()
-  for i, line in lines {
-    if line.starts_with("<circle cx") {
-      marks.push(Spot { x: attribute(line, "cx"), y: attribute(line, "cy") })
-      expect lines[i + 1].ends_with(">{marks.size}</text>")
-    }
-
-    if line.starts_with("<g stroke") { drawings.push([]) }
-    if line.starts_with("<polygon") {
-      corners = between(line, "points=\"", "\"").words().map(pair => {
-        Spot { x: float(pair.cut(',').0), y: float(between(pair, ",", " ")) }
-      })
-
-      drawings[drawings.size - 1].push(Shape { ink: between(line, "fill=\"", "\""), corners })
-    }
+  page = Layout.of(svg)
+  drawing = page.rest.drawing()
+  Sheet {
+    marks: drawing.marks,
+    master: drawing.pieces,
+    cards: page.cards.map(card => card.picture()),
   }
-
-  Sheet { marks, master: drawings[0], cards: copy drawings[1..] }
 }
 
 // A mirror between two marks, and a mark on the side to look from.
@@ -45,28 +24,23 @@ pub data Move { from: Int, to: Int, eye: Int }
 
 fn mark_number(text: Str) -> Int { text.to_int() else panic("{text} isn't a mark") }
 
-// Each card's answer, which is none for an impostor.
-pub fn read_key(svg: Str) -> List<Move?> {
-  var moves = List<Move?>()
-  lines = svg.lines()
-  for i, line in lines {
-    if line.contains(">Impostor<") { moves.push(none) }
-    if line.contains(">Mirror from ") {
-      moves.push(Move {
-        from: mark_number(between(line, "Mirror from ", " ")),
-        to: mark_number(between(line, " to ", "<")),
-        eye: mark_number(between(lines[i + 1], "Look from ", ".")),
-      })
-    }
-  }
+// The answer in a card's caption, which is none for an impostor.
+pub fn read_caption(card: Region) -> Move? {
+  texts = card.texts()
+  lines = texts.filter_map(text => text.strip_prefix("Mirror from "))
+  eyes = texts.filter_map(text => text.strip_prefix("Look from "))
+  expect lines.size == eyes.size and lines.size + texts.count(text => text == "Impostor") == 1
 
-  moves
+  (from, some(to)) = (try lines.first()).cut_text(" to ") else panic("a mirror has two marks")
+  Move { from: mark_number(from), to: mark_number(to), eye: mark_number(eyes[0].trim_suffix(".")) }
 }
 
+pub fn read_key(svg: Str) -> List<Move?> { Layout.of(svg).cards.map(card => read_caption(card)) }
+
 // Counts the edges that a ray to the right crosses.
-fn Shape.covers(self, spot: Spot) -> Bool {
-  var is_inside = false, a = @corners[@corners.size - 1]
-  for b in @corners {
+pub fn covers(outline: [Spot], spot: Spot) -> Bool {
+  var is_inside = false, a = outline[outline.size - 1]
+  for b in outline {
     if (a.y > spot.y) != (b.y > spot.y)
         and spot.x < a.x + (spot.y - a.y) * (b.x - a.x) / (b.y - a.y) {
       is_inside = not is_inside
@@ -79,7 +53,7 @@ fn Shape.covers(self, spot: Spot) -> Bool {
 }
 
 fn Sheet.ink_at(self, shapes: [Shape], spot: Spot) -> Int? {
-  shape = try shapes.first_where(each => each.covers(spot))
+  shape = try shapes.first_where(each => covers(each.corners, spot))
   @master.find_where(piece => piece.ink == shape.ink) else panic("{shape.ink} isn't in the master")
 }
 
