@@ -56,7 +56,7 @@ pub fn right_half(card: [Shape]) -> List<Shape> {
 }
 
 // The area in both polygons, once `moving` has slid down. `fixed` has to be convex.
-fn intersection(fixed: [Spot], moving: [Spot], slide: F64) -> F64 {
+pub fn intersection(fixed: [Spot], moving: [Spot], slide: F64 = 0.0) -> F64 {
   is_positive = signed_area(fixed) > 0.0
   var left = moving.map(spot => Spot { x: spot.x, y: spot.y + slide }), a = fixed[fixed.size - 1]
   for b in fixed {
