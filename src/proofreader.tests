@@ -4,10 +4,19 @@ import ./layout { Layout, Region }
 import ./overlay
 import ./printer { Bounds, Element, Spot }
 
+// A line's outline has no area, so this gives it its width.
+fn inked(element: Element) -> List<Spot> {
+  [from, to] = element.outline else return element.outline
+  share = element.paint.width / 2.0 / from.distance(to)
+  [(from, share), (to, share), (to, -share), (from, -share)].map(((end, aside)) => Spot {
+    x: end.x + aside * (to.y - from.y),
+    y: end.y - aside * (to.x - from.x),
+  })
+}
+
 // A text or a box has to have its patch of paper to itself.
 fn is_drawn_over(patch: Element, other: Element) -> Bool {
-  patch.bounds.meets(other.bounds)
-    and (other.kind is :line or overlay.intersection(patch.outline, other.outline) > 0.0)
+  patch.bounds.meets(other.bounds) and overlay.intersection(patch.outline, inked(other)) > 0.0
 }
 
 // Lists what's too near the region's edge, and each text or box that something is drawn over.

@@ -75,7 +75,7 @@ pub fn Sheet.specks(self, shapes: [Shape]) -> List<Speck> {
 }
 
 // How far the spot is to one side of the line.
-fn side(from: Spot, to: Spot, spot: Spot) -> F64 {
+pub fn side(from: Spot, to: Spot, spot: Spot) -> F64 {
   ((to.x - from.x) * (spot.y - from.y) - (to.y - from.y) * (spot.x - from.x))
     / (to.x - from.x).hypot(to.y - from.y)
 }
