@@ -1,4 +1,5 @@
 import ./blocks
+import ./detective
 import ./layout { Layout, Region, Shape }
 import ./printer { Spot }
 import ./proofreader
@@ -149,4 +150,36 @@ test "every answer that a card could have is drawn right, and leaves room for th
     proofreader.check_page(page)
     for printed in page.cards { check_against_caption(printed) }
   }
+}
+
+fn check_explanation(puzzle: Puzzle) {
+  paper = solver.read_sheet(sheet.draw(puzzle))
+  cards = Layout.of(draw(puzzle)).cards
+  slot = cards.find_where(each => each.texts().has("Impostor")) else panic("there's an impostor")
+  truths = detective.true_explanations(paper, paper.cards[slot])
+  [sentence] = cards[slot].texts().filter(text => text.ends_with(".")) else panic("it's explained")
+  expect truths.has(sentence)
+}
+
+test "what a key says of its impostor is true of the printed sheet" (seed: u32, level: Level) {
+  set_time_limit(120s)
+  check_explanation(Puzzle.new(seed, level))
+}
+
+test "an impostor is explained truly where its mirror runs along the edge of a piece" {
+  check_explanation(Puzzle.new(each(1403, 2322, 2709, 2883, 2940), :medium))
+}
+
+test "an impostor has no other true explanation, and a real picture has none" {
+  (level, truths) = each(
+    (
+      Level.easy,
+      "The light blue and the red have swapped. The red and the light blue have swapped.",
+    ),
+    (Level.medium, "The orange piece has moved."),
+  )
+
+  paper = solver.read_sheet(sheet.draw(Puzzle.new(7, level)))
+  expect paper.cards.map(card => detective.true_explanations(paper, card).join(" "))
+    == ["", "", "", "", truths, ""]
 }

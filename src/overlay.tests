@@ -15,10 +15,10 @@ fn signed_area(corners: [Spot]) -> F64 {
   doubled / 2.0
 }
 
-fn area(shapes: [Shape]) -> F64 { shapes.sum(shape => signed_area(shape.corners).abs()) }
+pub fn area(shapes: [Shape]) -> F64 { shapes.sum(shape => signed_area(shape.corners).abs()) }
 
 // The part of a polygon that's on the positive side of a line.
-fn clipped(corners: [Spot], from: Spot, to: Spot) -> List<Spot> {
+pub fn clipped(corners: [Spot], from: Spot, to: Spot) -> List<Spot> {
   var kept = List<Spot>(), a = corners.last() else return []
   var a_side = side(from, to, a)
   for b in corners {

@@ -123,7 +123,7 @@ fn curve(spot_at: fn(F64) -> Spot) -> List<Spot> {
   List.filled_by(curve_steps, i => spot_at(F64(i + 1) / F64(curve_steps)))
 }
 
-fn around(center: Spot, radius: F64, angle: F64) -> Spot {
+pub fn around(center: Spot, radius: F64, angle: F64) -> Spot {
   Spot { x: center.x + radius * angle.cos(), y: center.y + radius * angle.sin() }
 }
 
