@@ -5,7 +5,7 @@
 //
 // A scan covers a little more than its picture, and never less. So a match may be overrated, by
 // about a point, but it's never missed.
-part between_steps
+part between_steps, either_order
 
 import ./figure { Color, total_area }
 import ./geometry { Point }
@@ -28,6 +28,9 @@ data Span { top: Step = max_step, bottom: Step = -max_step }
 pub type Scan { spans: List<Span>, area: Size } where area <= spans.sum(span => span.length())
 
 fn Span.length(self) -> Int { max(@bottom - @top, 0) }
+
+// Whether the span has the step that runs from `step` to the next.
+spec fn Span.has(self, step: Int) -> Bool { @top <= step < @bottom }
 
 fn to_step(whole: F64) -> Step {
   whole.to_int(-max_step, max_step) else panic("a piece is inside the border")
@@ -68,6 +71,12 @@ pub fn Scan.of(picture: Picture) -> Scan {
 }
 
 fn upside_down(spans: [Span]) -> List<Span> {
+  // Each color stays in its column, and reaches just the places opposite to those that it did.
+  claim result.size == spans.size
+  claim every i, span in spans {
+    every step: Int { result[i].has(step) == span.has(-step - 1) }
+  }
+
   spans.map(span => Span { top: -span.bottom, bottom: -span.top })
 }
 
@@ -158,6 +167,15 @@ spec fn match_at(a: Scan, b: Scan, percent: Int, shift: Int, parts: Int) -> Bool
   100 * max(upright, turned) >= percent * max(a.area, b.area) * parts
 }
 
+// Whether this much of the larger can have the same color in both, with either one on top, either
+// way up, and after any slide at all.
+pub spec fn can_match(a: Scan, b: Scan, percent: Int) -> Bool {
+  opaque
+  any shift: Int, parts: Int {
+    parts > 0 and (match_at(a, b, percent, shift, parts) or match_at(b, a, percent, shift, parts))
+  }
+}
+
 proof fn covers_itself(spans: [Span], count: Int) {
   require 0 <= count <= spans.size
   claim common_area(spans[..count], spans, 0) == spans[..count].sum(span => span.length())
@@ -177,6 +195,18 @@ pub fn look_alike(a: Scan, b: Scan, percent: Percent) -> Bool {
     whole_steps_are_enough(a.spans, b.spans, shift, parts, goal)
     whole_steps_are_enough(a.spans, upside_down(b.spans), shift, parts, goal)
   }
+
+  // Nor does it matter which of the two lies on top.
+  claim every shift: Int, parts: Int {
+    if parts > 0 and match_at(b, a, percent, shift, parts) { result }
+  } by {
+    spec goal = percent * max(a.area, b.area)
+    either_can_slide(a.spans, b.spans, shift, parts)
+    whole_steps_are_enough(a.spans, b.spans, -shift, parts, goal)
+    whole_steps_are_enough(a.spans, upside_down(b.spans), shift, parts, goal)
+  }
+
+  claim result == can_match(a, b, percent)
 
   // Whatever the measure, the same picture twice is never let through, even upside down.
   claim if a.area == b.area and (a.spans == b.spans or a.spans == upside_down(b.spans)) { result }

@@ -1,7 +1,7 @@
 // The figure inside its marked border, and everything that a mirror can make of it.
 import ./border { Border, Mirror }
 import ./figure { Figure }
-import ./likeness { Percent, Scan, look_alike }
+import ./likeness { Percent, Scan, can_match, look_alike }
 import ./picture { Picture }
 
 // With this much in common, a child could take one picture for the other.
@@ -13,7 +13,7 @@ pub fn view(figure: Figure, border: Border, mirror: Mirror) -> Picture {
 }
 
 pub spec fn could_be_mistaken(picture: Picture, other: Picture) -> Bool {
-  look_alike(Scan.of(picture), Scan.of(other), 75)
+  can_match(Scan.of(picture), Scan.of(other), 75)
 }
 
 // Each mirror's view is scanned once, since every target is compared with all of them.

@@ -2,7 +2,7 @@
 import random { Rng }
 import ./border { Border, MarkCount, Mirror }
 import ./figure { Change, Figure, Forgery, Trick }
-import ./likeness { Percent, Scan, look_alike }
+import ./likeness { Percent, Scan, can_match, look_alike }
 import ./master { Master, could_be_mistaken, view }
 import ./picture { Picture, Role }
 import ./tiling { TileCount }
@@ -42,7 +42,7 @@ spec fn is_fair(target: Target, figure: Figure, border: Border) -> Bool {
 }
 
 spec fn nearly_alike(a: Picture, b: Picture) -> Bool {
-  a.build() == b.build() or look_alike(Scan.of(a), Scan.of(b), 50)
+  a.build() == b.build() or can_match(Scan.of(a), Scan.of(b), 50)
 }
 
 spec fn all_differ(targets: [Target]) -> Bool {
