@@ -5,10 +5,10 @@
 //
 // A scan covers a little more than its picture, and never less. So a match may be overrated, by
 // about a point, but it's never missed.
-part between_steps, either_order
+part between_steps, covering, either_order
 
-import ./figure { Color, total_area }
-import ./geometry { Point }
+import ./figure { Color, Piece, total_area }
+import ./geometry { Point, Polygon }
 import ./picture { Picture }
 
 // A picture is cut into columns that run along the mirror, and they're measured in steps.
@@ -40,34 +40,97 @@ fn to_column(whole: F64) -> Size {
   whole.to_int(0, 600) else panic("a piece is inside the border")
 }
 
+fn Span.stretch(edit self, one: F64, other: F64) {
+  claim @encloses(one) and @encloses(other)
+  claim @top <= old @top and old @bottom <= @bottom
+
+  @top = min(@top, to_step(min(one, other).floor()))
+  @bottom = max(@bottom, to_step(max(one, other).ceil()))
+}
+
 // Stretches the color's spans over an edge, in each column that it crosses.
 fn cover(edit spans: List<Span>, color: Color, left: Point, right: Point) {
+  claim every x: F64, y: F64 {
+    if is_on_edge(left, right, x, y) { has_color_at(spans, color, x, y) }
+  }
+
+  claim has_only_grown(old spans, spans)
+
   end = to_column(right.x.ceil())
   spans.grow_to(end * Color.all.size, Span {})
   slope = (right.y - left.y) / (right.x - left.x)
   var enters = left.y
   for column in to_column(left.x.floor())..end {
+    invariant has_only_grown(old spans, spans)
+    invariant every x: F64, y: F64 {
+      if is_on_edge(left, right, x, y) and x < F64(column) { has_color_at(spans, color, x, y) }
+    }
+
+    invariant column >= end
+      or identical(enters, left.y)
+      or identical(enters, height_at(left, right, F64(column)))
+
+    spec before = spans
     leaves = if column + 1 == end { right.y } else { left.y + slope * (F64(column + 1) - left.x) }
-    edit span = spans[column * Color.all.size + Int(color)]
-    span.top = min(span.top, to_step(min(enters, leaves).floor()))
-    span.bottom = max(span.bottom, to_step(max(enters, leaves).ceil()))
+    spans[column * Color.all.size + Int(color)].stretch(enters, leaves)
+    prove has_only_grown(before, spans)
+    proof growing_keeps_colors(before, spans)
+    prove every x: F64, y: F64 {
+      if is_on_edge(left, right, x, y) and is_in_column(x, column) {
+        has_color_at(spans, color, x, y)
+      }
+    } by {
+      ends_are_enough(spans[6 * column + Int(color)], left, right, column, x, y)
+    }
+
     enters = leaves
   }
 }
 
+fn area_in_steps(picture: Picture) -> Size {
+  claim F64(result) <= columns_per_mm * steps_per_mm * total_area(picture.half)
+
+  area = columns_per_mm * steps_per_mm * total_area(picture.half)
+  area.floor().to_int() else panic("a piece is inside the border")
+}
+
 pub fn Scan.of(picture: Picture) -> Scan {
-  var spans = List<Span>()
-  for piece in picture.half {
-    corners = piece.shape.corners.map(p => Point { x: columns_per_mm * p.x, y: steps_per_mm * p.y })
-    for i, from in corners {
-      to = corners[(i + 1) % corners.size]
-      if from.x < to.x { cover(edit spans, piece.color, from, to) }
-      if to.x < from.x { cover(edit spans, piece.color, to, from) }
+  // The scan covers the picture: each point of a piece is in a span of that piece's color.
+  claim every piece in picture.half {
+    every x: F64, y: F64 {
+      if is_inside(piece.shape, x, y) { has_color_at(result.spans, piece.color, x, y) }
     }
   }
 
-  area = (columns_per_mm * steps_per_mm * total_area(picture.half)).floor()
-  Scan { spans, area: area.to_int() else panic("a piece is inside the border") }
+  // A match is measured over no more than the picture's own area.
+  claim F64(result.area) <= columns_per_mm * steps_per_mm * total_area(picture.half)
+
+  var spans = List<Span>()
+  for at, piece in picture.half {
+    invariant every done in picture.half[..at] { has_sides(spans, done, done.shape.corners.size) }
+
+    corners = piece.shape.corners.map(p => Point { x: columns_per_mm * p.x, y: steps_per_mm * p.y })
+    for i, from in corners {
+      invariant every done in picture.half[..at] { has_sides(spans, done, done.shape.corners.size) }
+      invariant has_sides(spans, piece, i)
+
+      spec before = spans
+      to = corners[(i + 1) % corners.size]
+      if from.x < to.x { cover(edit spans, piece.color, from, to) }
+      if to.x < from.x { cover(edit spans, piece.color, to, from) }
+      proof growing_keeps_colors(before, spans)
+    }
+  }
+
+  prove every piece in picture.half {
+    every x: F64, y: F64 {
+      if is_inside(piece.shape, x, y) { has_color_at(spans, piece.color, x, y) }
+    }
+  } by {
+    sides_are_enough(spans, piece, x, y)
+  }
+
+  Scan { spans, area: area_in_steps(picture) }
 }
 
 fn upside_down(spans: [Span]) -> List<Span> {

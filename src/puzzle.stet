@@ -110,6 +110,17 @@ fn impostor(master: Master, mirror: Mirror, forgeries: [Forgery], earlier: [Targ
   none
 }
 
+// This is apart from the search, since its proof is much quicker by itself.
+fn add_target(edit targets: List<Target>, take target: Target, master: Master) {
+  proved require all_differ(targets) and may_follow(target, targets, master)
+  proved require every other in targets { is_fair(other, master.figure, master.border) }
+  claim identical(targets, old targets + [old target])
+  claim all_differ(targets)
+  claim every other in targets { is_fair(other, master.figure, master.border) }
+
+  targets.push(target)
+}
+
 type Slot = Int where 0 <= it < target_count
 
 // Returns none if this figure doesn't have enough good pictures in it.
@@ -147,7 +158,7 @@ fn choose_targets(
       real_target(master, mirror, targets)
     }
 
-    targets.push(found else continue)
+    add_target(edit targets, found else continue, master)
     true_builds.push(true_build)
     if targets.size == target_count { return targets }
   }
