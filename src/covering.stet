@@ -149,24 +149,13 @@ proof fn ends_are_enough(span: Span, left: Point, right: Point, column: Int, x: 
   edge_never_turns_back(left, right, from, x, to)
 }
 
-proof fn one_column(x: F64, a: Int, b: Int) {
-  claim if is_in_column(x, a) and is_in_column(x, b) { a == b }
-}
-
 // A span has no gaps, so it covers all that's between two sides.
 proof fn sides_are_enough(spans: [Span], piece: Piece, x: F64, y: F64) {
   require has_sides(spans, piece, piece.shape.corners.size)
   claim if is_inside(piece.shape, x, y) { has_color_at(spans, piece.color, x, y) }
-
-  prove every a: Int, b: Int {
-    if is_in_column(x, a) and is_in_column(x, b) { a == b }
-  } by {
-    one_column(x, a, b)
-  }
 }
 
-// The claim on Scan.of would be empty if `is_inside` were never true, so here's a point where it
-// is.
+// The claim on Scan.of would say nothing if `is_inside` were never true.
 pub proof fn a_block_has_an_inside() {
   spec block = Polygon {
     corners: [
@@ -180,5 +169,4 @@ pub proof fn a_block_has_an_inside() {
   claim is_inside(block, 10.0, 50.0)
 
   prove is_on_side(block, 0, 10.0, 0.0) and is_on_side(block, 2, 10.0, 100.0)
-  prove is_on_outline(block, 10.0, 0.0) and is_on_outline(block, 10.0, 100.0)
 }

@@ -36,6 +36,9 @@ proof fn either_can_slide(a: [Span], b: [Span], shift: Int, parts: Int) {
   claim fine_area(b, a, shift, parts) == fine_area(a, b, -shift, parts)
   claim fine_area(b, upside_down(a), shift, parts) == fine_area(a, upside_down(b), shift, parts)
 
+  // Sliding one down is the same as sliding the other up.
   same_lengths_same_area(b, a, shift, a, b, -shift, parts)
+
+  // Turning both upside down as well reverses the slide again.
   same_lengths_same_area(b, upside_down(a), shift, a, upside_down(b), shift, parts)
 }

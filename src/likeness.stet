@@ -107,8 +107,6 @@ pub fn Scan.of(picture: Picture) -> Scan {
 
   var spans = List<Span>()
   for at, piece in picture.half {
-    invariant every done in picture.half[..at] { has_sides(spans, done, done.shape.corners.size) }
-
     corners = piece.shape.corners.map(p => Point { x: columns_per_mm * p.x, y: steps_per_mm * p.y })
     for i, from in corners {
       invariant every done in picture.half[..at] { has_sides(spans, done, done.shape.corners.size) }
@@ -209,7 +207,6 @@ fn can_slide_to_share(a: [Span], b: [Span], wanted: Size) -> Bool {
 
   var shift = -2 * max_step
   while shift < 2 * max_step {
-    invariant shift >= -2 * max_step and (wanted > 0 or shift == -2 * max_step)
     invariant every tried in -2 * max_step..shift { common_area(a, b, tried) < wanted }
 
     missing = wanted - shared_area(a, b, shift)

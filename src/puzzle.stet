@@ -143,6 +143,7 @@ fn choose_targets(
 
   var targets = List<Target>(), true_builds = List<List<Role>>()
   for mirror in mirrors {
+    // The targets that are chosen so far keep every rule of a whole sheet.
     invariant targets.size < target_count and all_differ(targets)
     invariant impostor_count(targets) == if targets.size > impostor_slot { 1 } else { 0 }
     invariant every target in targets { is_fair(target, master.figure, master.border) }
