@@ -90,7 +90,7 @@ fn card(master: Master, target: Target) -> Html {
   ])
 }
 
-pub fn draw(puzzle: Puzzle) -> Text {
+pub fn draw(puzzle: Puzzle) -> Text uses markup.any_html {
   cards = puzzle.targets.map(target => card(puzzle.master, target))
   content = Html.join([
     drawing.paragraph(margin, 29.5, legend, TextStyle { size: 3.6 }),

@@ -61,6 +61,15 @@ test "--out saves the same two pages that would be printed" with scenarios {
   })
 }
 
+test "--out replaces pages of the same names" with scenarios {
+  page = each("key", "sheet")
+  with_tool(() => {
+    write_file("club/easy-7-{page}.svg", "stale")
+    expect run_command("--seed 7 --level easy --out club").exit_code == 0
+    expect read_file("club/easy-7-{page}.svg") is some(svg) and svg.starts_with("<svg ")
+  })
+}
+
 test "if the key can't be saved, the command fails and saves no sheet" with scenarios {
   with_tool(() => {
     write_file("club/easy-7-key.svg/in-the-way", "")

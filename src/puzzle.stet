@@ -167,7 +167,10 @@ fn choose_targets(
   none
 }
 
-pub fn Puzzle.new(seed: u32, level: Level) -> Puzzle {
+// It uses no port, so nothing but the seed and the level can decide the puzzle.
+pub fn Puzzle.new(seed: u32, level: Level) -> Puzzle uses nothing {
+  claim result.seed == seed and result.level == level
+
   var rng = random.stream(seed, Int(level))
   border = Border { mark_count: level.mark_count }
 

@@ -42,7 +42,7 @@ fn name_line(y: F64) -> Html {
   ])
 }
 
-pub fn draw(puzzle: Puzzle) -> Text {
+pub fn draw(puzzle: Puzzle) -> Text uses markup.any_html {
   master = Html.join([
     drawing.marked_border(puzzle.master.border, font_size: 4.0),
     drawing.pieces(puzzle.master.figure.pieces()),

@@ -34,6 +34,15 @@ test "a lopsided shape looks different in all eight orientations, or in four if 
   expect counts == [4, 8, 8]
 }
 
+test "no two of a figure's tiles have the same shape" (seed: u32, count: TileCount) {
+  var rng = random.new(seed)
+  tiles = random_tiles(count, edit rng)
+  for i, one in tiles {
+    poses = one.orientations().map(turned => turned.outline())
+    expect not tiles[..i].any(earlier => poses.has(earlier.outline()))
+  }
+}
+
 // Tests a point that's a little off the grid, so that it's never on an edge.
 fn Tile.covers(self, x: Int, y: Int) -> Bool {
   point = Corner { x: 25 * x + 2, y: 25 * y + 9 }

@@ -8,8 +8,16 @@ set -eu
 "$PROGRAM" --seed 4294967295 | cmp - first.svg
 tail -n 1 first.svg | grep -qx '</svg>'
 
-# Without a seed it picks one, and that seed makes the same pages again.
+# Without a seed it picks one of at most six digits, and that seed makes the same pages again.
 "$PROGRAM" --level hard --out club > /dev/null
 seed=$(sed -n 's/.*>Seed \([0-9]*\), level hard<.*/\1/p' club/hard-*-sheet.svg)
+test "$seed" -le 999999
 "$PROGRAM" --level hard --seed "$seed" | cmp - "club/hard-$seed-sheet.svg"
 "$PROGRAM" --level hard --seed "$seed" --key | cmp - "club/hard-$seed-key.svg"
+
+# A page that can't be printed is a failure.
+if [ -w /dev/full ]; then
+  status=0
+  "$PROGRAM" --seed 7 > /dev/full 2> /dev/null || status=$?
+  test "$status" -eq 1
+fi
