@@ -9,7 +9,8 @@ None.
 3. Every sheet has exactly one impostor, and no marked line or side makes anything that matches it by 75% or more.
 4. The impostor doesn't give itself away. It's symmetric, like the real pictures, and only the key says which it is.
 5. No two pictures on a sheet look nearly alike, or match by 50% or more.
-6. The same seed and level always give the same puzzle, so a key belongs to its sheet.
+6. The same seed and level always give the same puzzle, in this build and every later one, so a key belongs to its sheet.
+7. What the key draws agrees with the sheet, and what it says of the impostor is true.
 
 The limits are on the printed shapes. A match is the area that has the same color in both pictures, over the area of the larger, with their mirror lines together, either way up, and slid along that line by any distance at all. A tenth of a point is allowed for the rounding of printed coordinates.
 
@@ -19,7 +20,7 @@ The limits are on the printed shapes. A match is the area that has the same colo
 - A figure's pieces all have different shapes and colors. At least one has no line of symmetry, so the figure has none either.
 - A picture is printed at the size that the mirror shows, with its mirror line upright and not drawn.
 - Every picture is cut by its mirror, has at least three colors and no slivers, and is at most 72 mm wide.
-- An impostor is the view of a figure in which two colors have swapped or one piece has moved, at even odds. The changed pieces show in it, and no picture on the sheet has the build of the true view from its mirror.
+- An impostor is the view of a figure in which two colors have swapped or one piece has moved, at even odds. A piece that has moved may also be turned, or turned over. The changed pieces show in it, and no picture on the sheet has the build of the true view from its mirror.
 - A seed is from 0 to 4294967295. One that the program picks has at most six digits.
 - `--key` needs `--seed`, and can't go with `--out`.
 - `--out` makes its folder if need be, and saves LEVEL-SEED-key.svg and then LEVEL-SEED-sheet.svg, replacing files of those names.
