@@ -113,24 +113,27 @@ fn check_by_solving(sheet_svg: Str, key_svg: Str) {
   // A piece that's cut is drawn once, and any other twice, so two builds never have the same inks.
   expect Set.of(paper.cards.map(card => card.map(shape => shape.ink).sorted())).size == 6
 
-  master = paper.specks(paper.master)
+  tracings = paper.cards.map(card => paper.tracing(card))
+  clouds = paper.cards.map(card => paper.specks(card))
   for i, card in paper.cards {
     expect is_symmetric(card)
     expect card.all(shape => shape.corners.all(corner => corner.x.abs() <= 36.0))
-    tracing = paper.tracing(card)
-    for earlier in paper.cards[..i] {
+    tracing = tracings[i]
+    for other in clouds[..i] {
       // Laid askew, any two views can match by about half, which is the figure itself. So the
       // limit of 50% is for pictures that are upright or upside down.
-      other = paper.specks(earlier)
       expect not tracing.matches(other, 0.55, angle_count: 2) and not tracing.matches(other, 0.8)
     }
+  }
 
-    answer = moves[i].map(move => paper.facing(move))
-    for from, from_spot in paper.marks {
-      for to, to_spot in paper.marks {
-        if from == to { continue }
-        seen = solver.mirrored(master, from_spot, to_spot)
-        if answer == (from + 1, to + 1) {
+  master = paper.specks(paper.master)
+  answers = moves.map(move => move.map(each => paper.facing(each)))
+  for from, from_spot in paper.marks {
+    for to, to_spot in paper.marks {
+      if from == to { continue }
+      seen = solver.mirrored(master, from_spot, to_spot)
+      for i, tracing in tracings {
+        if answers[i] == (from + 1, to + 1) {
           expect tracing.matches(seen, 0.9)
         } else {
           expect not tracing.matches(seen, 0.8)
@@ -148,6 +151,11 @@ test "solving the printed sheet gives just the printed key's answers" (seed: u32
 
 test "the largest seed, which once gave two cards that matched by half when laid askew" {
   puzzle = Puzzle.new(4294967295, :easy)
+  check_by_solving(sheet.draw(puzzle), key.draw(puzzle))
+}
+
+test "a sheet with a small, thin picture, which coarser specks once measured badly" {
+  puzzle = Puzzle.new(24, :easy)
   check_by_solving(sheet.draw(puzzle), key.draw(puzzle))
 }
 

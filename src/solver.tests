@@ -2,7 +2,7 @@
 // uses none of the program's code. It also turns pictures every way, which the program doesn't.
 import math { tau }
 import ./layout { Layout, Region, Shape }
-import ./printer { Spot }
+import ./printer { Bounds, Spot }
 
 pub data Speck { ink: Int, spot: Spot }
 
@@ -57,14 +57,22 @@ fn Sheet.ink_at(self, shapes: [Shape], spot: Spot) -> Int? {
   @master.find_where(piece => piece.ink == shape.ink) else panic("{shape.ink} isn't in the master")
 }
 
-// One speck for each square millimeter, on a slanted grid that lines up with no edge.
+// Four specks for each square millimeter. Figures are turned in steps of 15°, so the grid is
+// slanted by half of that, to line up with no edge.
 pub fn Sheet.specks(self, shapes: [Shape]) -> List<Speck> {
+  bounds = Bounds.of(shapes.flat_map(shape => shape.corners))
+  along = 0.5 * (tau / 48.0).cos()
+  aside = 0.5 * (tau / 48.0).sin()
   var specks = List<Speck>()
-  for i in -50..50 {
-    for j in -50..50 {
+  for i in -100..100 {
+    for j in -100..100 {
       spot = Spot {
-        x: 0.96 * F64(i) - 0.28 * F64(j) + 0.013,
-        y: 0.28 * F64(i) + 0.96 * F64(j) + 0.017,
+        x: along * F64(i) - aside * F64(j) + 0.013,
+        y: aside * F64(i) + along * F64(j) + 0.017,
+      }
+
+      if not (bounds.left < spot.x < bounds.right and bounds.top < spot.y < bounds.bottom) {
+        continue
       }
 
       if @ink_at(shapes, spot) is some(ink) { specks.push(Speck { ink, spot }) }
