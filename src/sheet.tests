@@ -1,8 +1,10 @@
 import ./blocks
 import ./layout { Layout, Region }
-import ./printer { Paint }
+import ./overlay
+import ./printer { Paint, Spot }
 import ./proofreader
 import ./puzzle { Level }
+import ./solver
 
 // How each thing on a card is painted, and where its middle is, to a tenth of a millimeter. The
 // picture counts as one thing, without its colors.
@@ -47,4 +49,16 @@ test "a sheet is laid out at full size, and its cards differ only in their pictu
 test "the largest picture stays on its card, and off the answer boxes" {
   cards = drawing.card_grid(List.filled(6, card(blocks.largest_picture())), 92.0, card_height)
   proofreader.check_page(Layout.of(drawing.page("Test", Puzzle.new(1, :easy), cards)))
+}
+
+test "a sheet whose impostor can be made between the dots doesn't say that no mirror can make it" {
+  puzzle = Puzzle.new(7664, :easy)
+  svg = draw(puzzle)
+  paper = solver.read_sheet(svg)
+  expect puzzle.targets[1].answer is :impostor(_)
+
+  // This mirror runs from between dots 5 and 6 to between dots 1 and 2.
+  seen = overlay.in_front(paper.master, Spot { x: -24.3, y: 17.6 }, Spot { x: 27.39, y: -12.24 })
+  expect overlay.reaches(overlay.right_half(paper.cards[1]), seen, 99.0)
+  expect not Layout.of(svg).rest.texts().join(" ").contains("no mirror can make it")
 }
