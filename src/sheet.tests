@@ -1,3 +1,4 @@
+import math { tau }
 import ./blocks
 import ./layout { Layout, Region }
 import ./overlay
@@ -61,4 +62,29 @@ test "a sheet whose impostor can be made between the dots doesn't say that no mi
   seen = overlay.in_front(paper.master, Spot { x: -24.3, y: 17.6 }, Spot { x: 27.39, y: -12.24 })
   expect overlay.reaches(overlay.right_half(paper.cards[1]), seen, 99.0)
   expect not Layout.of(svg).rest.texts().join(" ").contains("no mirror can make it")
+}
+
+// Where the ends of a mirror may be, going by the words of the sheet's warning. Unless that keeps
+// to the dots, it speaks for the whole ring.
+fn ends_in_warning(page: Layout) -> List<Spot> {
+  words = page.rest.texts().join(" ")
+  (_, some(rest)) = words.cut_text("is an impostor") else panic("a sheet warns of its impostor")
+  if rest.cut('.').0.contains("from dot to dot") { return page.rest.drawing().marks }
+  List.filled_by(96, i => printer.around(Spot { x: 0.0, y: 0.0 }, 30.0, tau * F64(i) / 96.0))
+}
+
+test "no mirror that a sheet's warning speaks of makes its impostor" (seed: u32, level: Level) {
+  set_time_limit(120s)
+  puzzle = Puzzle.new(seed, level)
+  page = Layout.of(draw(puzzle))
+  slot =
+    puzzle.targets.find_where(target => target.answer is :impostor(_)) else panic("there's one")
+  impostor = overlay.right_half(page.cards[slot].picture())
+  pieces = page.rest.drawing().pieces
+  ends = ends_in_warning(page)
+  for from in ends {
+    for to in ends.filter(end => end != from) {
+      expect not overlay.reaches(impostor, overlay.in_front(pieces, from, to), 75.1)
+    }
+  }
 }
