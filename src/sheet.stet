@@ -17,7 +17,11 @@ const instructions: [Str] = [
   "and a dot on the side that you look from.",
 ]
 
-const warning: [Str] = ["One picture is an impostor: no mirror can", "make it. Cross it out!"]
+// An impostor is only checked against the marked lines, and a mirror between the dots may make it.
+const warning: [Str] = [
+  "One picture is an impostor: no mirror from",
+  "dot to dot can make it. Cross it out!",
+]
 
 fn answer_box(y: F64, label: Str) -> Html {
   caption = drawing.text(0.0, -1.0, label, TextStyle { size: 2.5, ink: gray })
