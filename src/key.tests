@@ -21,6 +21,16 @@ test "the shade runs clockwise from the mirror's end back to its start" {
   expect shade(clock, Mirror { from: 3, to: 12 }).xml().contains("M 0 -30 A 30 30 0 0 1 30 0 Z")
 }
 
+test "the shade behind a slanted mirror through the center stays on the ring" {
+  puzzle = Puzzle.new(0, :easy)
+  for printed in Layout.of(draw(puzzle)).cards {
+    center = printed.drawing().ring.center()
+    for shading in printed.all(:path).filter(path => path.paint.opacity < 1.0) {
+      expect shading.outline.all(spot => spot.distance(center).is_near(15.0, 0.02))
+    }
+  }
+}
+
 expect explanation(:swapped(:red, :light_blue)) == "The red and the light blue have swapped."
 expect explanation(:moved(:green)) == "The green piece has moved."
 
