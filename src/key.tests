@@ -70,21 +70,20 @@ fn check_line(card: Region, move: Move) {
   }
 }
 
-// The shade covers just what's behind the mirror. Where that's half of the ring, rounding the arc's
-// ends can move its middle by a third of a millimeter.
+// The shade covers just what's behind the mirror, but for the rounding of printed coordinates.
 fn check_shade(card: Region, move: Move) {
   [shading] =
     card.all(:path).filter(path => path.paint.opacity < 1.0) else panic("a card has one shade")
   ring = card.drawing().ring
   expect shading.paint.opacity >= 0.5 and shading.paint.fill != "none"
-  expect shading.outline.all(spot => spot.distance(ring.center()).is_near(15.0, 0.35))
+  expect shading.outline.all(spot => spot.distance(ring.center()).is_near(15.0, 0.02))
 
   (from, to) = (dot(card, move.from), dot(card, move.to))
   is_eye_positive = solver.side(from, to, dot(card, move.eye)) > 0.0
   for i in 0..30 * 30 {
     spot = Spot { x: ring.left + F64(i % 30), y: ring.top + F64(i / 30) }
     side = solver.side(from, to, spot)
-    if spot.distance(ring.center()) < 14.6 and side.abs() > 0.01 {
+    if spot.distance(ring.center()) < 14.95 and side.abs() > 0.01 {
       expect solver.covers(shading.outline, spot) == ((side > 0.0) != is_eye_positive)
     }
   }
