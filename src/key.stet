@@ -16,14 +16,18 @@ const legend: [Str] = [
   "The two dots may be written in either order, and any dot on the eye's side is right.",
 ]
 
-// Covers the part of the circle that's behind the mirror.
+fn arc_to(end: Point) -> Text {
+  "A {number(border_radius)} {number(border_radius)} 0 0 1 {number(end.x)} {number(end.y)}"
+}
+
+// Covers the part of the circle that's behind the mirror. That takes two arcs, since the ends of a
+// half circle, once they're rounded, say too little about where its center is.
 fn shade(border: Border, mirror: Mirror) -> Html {
   from = border.position(mirror.from)
   to = border.position(mirror.to)
-  large_arc = if border.stand(mirror).offset > 0.0 { 1 } else { 0 }
-  radius = number(border_radius)
+  behind = Point { x: -border_radius, y: 0.0 }.turned(-border.stand(mirror).degrees)
   """
-    <path d="M {number(to.x)} {number(to.y)} A {radius} {radius} 0 {large_arc} 1 {number(from.x)} {number(from.y)} Z" fill="#e4e7ec" fill-opacity="0.82"/>
+    <path d="M {number(to.x)} {number(to.y)} {arc_to(behind)} {arc_to(from)} Z" fill="#e4e7ec" fill-opacity="0.82"/>
 
     """
 }

@@ -17,8 +17,12 @@ test "a caption gives the line's marks in order, and the side to look from" {
 }
 
 test "the shade runs clockwise from the mirror's end back to its start" {
-  expect shade(clock, Mirror { from: 12, to: 3 }).xml().contains("M 30 0 A 30 30 0 1 1 0 -30 Z")
-  expect shade(clock, Mirror { from: 3, to: 12 }).xml().contains("M 0 -30 A 30 30 0 0 1 30 0 Z")
+  expect shade(clock, Mirror { from: 12, to: 3 })
+    .xml()
+    .contains("M 30 0 A 30 30 0 0 1 -21.21 21.21 A 30 30 0 0 1 0 -30 Z")
+  expect shade(clock, Mirror { from: 3, to: 12 })
+    .xml()
+    .contains("M 0 -30 A 30 30 0 0 1 21.21 -21.21 A 30 30 0 0 1 30 0 Z")
 }
 
 test "the shade behind a slanted mirror through the center stays on the ring" {
