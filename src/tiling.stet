@@ -127,7 +127,7 @@ pub fn other_places(tiles: [Tile], index: Size) -> List<Tile> {
 
 pub type TileCount = Int where 2 <= it <= 6
 
-// Returns tiles of different shapes that hang together and don't overlap.
+// Returns tiles that differ in shape or size, hang together and don't overlap.
 pub fn random_tiles(count: TileCount, edit rng: Rng) -> List<Tile> {
   loop {
     var shapes = copy lopsided_shapes

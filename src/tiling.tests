@@ -34,7 +34,7 @@ test "a lopsided shape looks different in all eight orientations, or in four if 
   expect counts == [4, 8, 8]
 }
 
-test "no two of a figure's tiles have the same shape" (seed: u32, count: TileCount) {
+test "no two of a figure's tiles have the same shape and size" (seed: u32, count: TileCount) {
   var rng = random.new(seed)
   tiles = random_tiles(count, edit rng)
   for i, one in tiles {
