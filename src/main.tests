@@ -98,6 +98,13 @@ test "a wrong command line is refused" with scenarios {
   })
 }
 
+test "an easy sheet's seed alone doesn't print the medium puzzle's key" with scenarios {
+  with_tool(() => {
+    refused = run_command("--key --seed 455")
+    expect refused.exit_code == 2 and refused.stdout == "" and refused.stderr.contains("--level")
+  })
+}
+
 fn is_symmetric(card: [Shape]) -> Bool {
   corners = card.flat_map(shape => shape.corners.map(c => (shape.ink, c.x, c.y)))
   corners.all(((ink, x, y)) => corners.any(c => c.0 == ink and c.1 == -x and c.2 == y))
