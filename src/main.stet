@@ -7,10 +7,10 @@ import ./sheet
 
 // Makes a puzzle to solve with a pocket mirror, and prints its sheet as SVG.
 data Options {
-  seed: u32?,              // which puzzle to make; a new one if it's left out
-  level: Level = :medium,  // how many pieces and marks there are
-  key: Bool,               // print the answer key, and not the sheet
-  out: cli.File?,          // save both the sheet and the key in this folder
+  seed: u32?,      // which puzzle to make; a new one if it's left out
+  level: Level?,   // how many pieces and marks there are; medium if it's left out
+  key: Bool,       // print the answer key, and not the sheet
+  out: cli.File?,  // save both the sheet and the key in this folder
 }
   where not key or out is none, "--out saves the key too, so leave out --key",
     not key or seed is not none, "--key needs the --seed that's at the foot of the sheet"
@@ -30,7 +30,13 @@ fn save(puzzle: Puzzle, folder: cli.File) {
 }
 
 fn run(options: Options) {
-  puzzle = Puzzle.new(options.seed else u32(Random.below(fresh_seed_count)), options.level)
+  // Without its sheet beside it, a key is only ever for the seed and the level that were given.
+  claim before key.draw(keyed) {
+    options.out is not none or (options.seed == keyed.seed and options.level == keyed.level)
+  }
+
+  seed = options.seed else u32(Random.below(fresh_seed_count))
+  puzzle = Puzzle.new(seed, options.level else :medium)
   if options.out is some(folder) {
     save(puzzle, folder)
   } else {

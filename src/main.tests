@@ -1,4 +1,5 @@
 // These tests run the real main on a simulated machine.
+import random
 import server/scenarios { CommandResult, read_file, run_command, write_file }
 import ./layout { Shape }
 import ./overlay
@@ -102,6 +103,24 @@ test "an easy sheet's seed alone doesn't print the medium puzzle's key" with sce
   with_tool(() => {
     refused = run_command("--key --seed 455")
     expect refused.exit_code == 2 and refused.stdout == "" and refused.stderr.contains("--level")
+  })
+}
+
+test "--key prints the key that's named in full, or nothing" (seed: u32?, level: Level?, order: u32)
+    with scenarios {
+  set_time_limit(120s)
+  var arguments: List<Text> = ["--key"], rng = random.new(order)
+  if seed is some(number) { arguments.push("--seed {number}") }
+  if level is some(chosen) { arguments.push("--level {chosen.name}") }
+  rng.shuffle(edit arguments)
+
+  with_tool(() => {
+    printed = run_command(arguments.join(" "))
+    if seed is some(number) and level is some(chosen) {
+      expect printed == CommandResult { stdout: key.draw(Puzzle.new(number, chosen)) }
+    } else {
+      expect printed.exit_code == 2 and printed.stdout == ""
+    }
   })
 }
 
