@@ -7,13 +7,18 @@ import ./sheet
 
 // Makes a puzzle to solve with a pocket mirror, and prints its sheet as SVG.
 data Options {
-  seed: u32?,      // which puzzle to make; a new one if it's left out
-  level: Level?,   // how many pieces and marks there are; medium if it's left out
-  key: Bool,       // print the answer key, and not the sheet
-  out: cli.File?,  // save both the sheet and the key in this folder
+  // which puzzle to make; a new one if it's left out
+  seed: u32?,
+  // how many pieces and marks there are; medium if it's left out
+  level: Level?,
+  // print the answer key instead; needs both --seed and --level, which are at the foot of the sheet
+  key: Bool,
+  // save both the sheet and the key in this folder
+  out: cli.File?,
 }
   where not key or out is none, "--out saves the key too, so leave out --key",
-    not key or seed is not none, "--key needs the --seed that's at the foot of the sheet"
+    not key or (seed is not none and level is not none),
+    "--key needs both --seed and --level, which are at the foot of the sheet"
 
 Options is cli.Cli { level as "--level", out as "-o --out FOLDER" }
 

@@ -43,7 +43,7 @@ test "a level sets the number of marks, and the sheet names its puzzle" with sce
 
 test "only the key has answers on it" with scenarios {
   with_tool(() => {
-    answers = run_command("--seed 7 --key").stdout
+    answers = run_command("--seed 7 --level medium --key").stdout
     expect answers.count(">Mirror from ") == 5 and answers.count(">Impostor<") == 1
     expect answers.contains(">Seed 7, level medium<")
 
@@ -59,6 +59,18 @@ test "--out saves the same two pages that would be printed" with scenarios {
     expect read_file("club/monday/easy-7-sheet.svg") == run_command("--seed 7 --level easy").stdout
     expect read_file("club/monday/easy-7-key.svg")
       == run_command("--seed 7 --level easy --key").stdout
+  })
+}
+
+test "without a level the sheet is medium, and --out saves it with its own key" with scenarios {
+  with_tool(() => {
+    medium = run_command("--seed 455 --level medium").stdout
+    expect run_command("--seed 455") == CommandResult { stdout: medium }
+    expect run_command("--seed 455 --out club")
+      == CommandResult { stdout: "Saved medium-455-sheet.svg and medium-455-key.svg in club\n" }
+    expect read_file("club/medium-455-sheet.svg") == medium
+    expect read_file("club/medium-455-key.svg")
+      == run_command("--seed 455 --level medium --key").stdout
   })
 }
 
@@ -99,10 +111,30 @@ test "a wrong command line is refused" with scenarios {
   })
 }
 
-test "an easy sheet's seed alone doesn't print the medium puzzle's key" with scenarios {
+fn refusal(message: Str) -> CommandResult {
+  CommandResult { exit_code: 2, stderr: "mirror-puzzle: {message} (see --help)\n" }
+}
+
+test "--key says that it needs both the seed and the level, and where they are" with scenarios {
+  needs = "needs both --seed and --level, which are at the foot of the sheet"
   with_tool(() => {
-    refused = run_command("--key --seed 455")
-    expect refused.exit_code == 2 and refused.stdout == "" and refused.stderr.contains("--level")
+    for arguments in [
+      "--key --seed 455",
+      "--seed 4294967295 --key",
+      "--key",
+      "--key --level easy",
+    ] {
+      expect run_command(arguments) == refusal("--key {needs}")
+    }
+
+    expect run_command("--help").stdout.contains(needs)
+  })
+}
+
+test "--key with --out is refused for that, whatever else is missing" with scenarios {
+  arguments = "--key {each("", "--seed 455 ")}{each("", "--level easy ")}--out club"
+  with_tool(() => {
+    expect run_command(arguments) == refusal("--out saves the key too, so leave out --key")
   })
 }
 
