@@ -12,6 +12,10 @@ None.
 6. The same seed and level always give the same puzzle, in this build and every later one, so a key belongs to its sheet.
 7. What the key draws agrees with the sheet, and what it says of the impostor is true.
 8. A key that's printed by itself is only ever for a seed and a level that the user gave.
+9. In any four sheets in a row of a set, no two share an answer. They share one if, under the same letter, both have the impostor, or both mirrors have the same two dot numbers, whatever the side or the level.
+10. A set's marking table agrees with its printed sheets: a dot is in a run just when looking from it makes the picture.
+11. The same seed and counts always give the same set, and each sheet is the puzzle that its own seed and level give.
+12. Nothing in a set's sheets file gives away an answer.
 
 The limits are on the printed shapes. A match is the area that has the same color in both pictures, over the area of the larger, with their mirror lines together, either way up, and slid along that line by any distance at all. A tenth of a point is allowed for the rounding of printed coordinates. Pictures are compared in no other way, so two that are laid askew may match by more.
 
@@ -24,6 +28,9 @@ The limits are on the printed shapes. A match is the area that has the same colo
 - Every picture is cut by its mirror, has at least three colors and no slivers, and is at most 72 mm wide. A piece may meet its reflection at just a point.
 - An impostor is the view of a figure in which two colors have swapped or one piece has moved, at even odds. A piece that has moved may also be turned, or turned over. The changed pieces show in it, and no other picture on the sheet has the build of the true view from its mirror.
 - A seed is from 0 to 4294967295. One that the program picks has at most six digits.
-- `--key` can't go with `--out`. The message says that, even if the seed or the level is missing too.
+- `--key` can't go with `--out`. Unless a set is asked for, the message says that, even if the seed or the level is missing too.
 - `--out` makes its folder if need be, and saves LEVEL-SEED-key.svg and then LEVEL-SEED-sheet.svg, replacing files of those names.
+- A set is saved in the same way, as set-SEED-EASY-MEDIUM-HARD-keys.html and then set-SEED-EASY-MEDIUM-HARD-sheets.html. Neither file mentions the folder.
+- If a set is asked for wrongly in several ways, the message is about the first of these: a value that can't be read, the total, `--key`, `--level` and `--out`. A count that's negative or isn't a whole number gets the range too.
+- A run never includes the mirror's own two dots.
 - The exit code is 2 for a wrong command line, and 1 if a page can't be saved or printed.
