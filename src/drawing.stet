@@ -1,4 +1,4 @@
-// The SVG that the sheet and the key are both drawn with. One unit is a millimeter.
+// The SVG that every page is drawn with. One unit is a millimeter.
 import markup
 import ./border { Border, border_radius }
 import ./figure { Piece }
@@ -122,20 +122,28 @@ pub fn card_grid(cards: [Html], top: F64, card_height: F64) -> Html {
   svg
 }
 
-// A whole SVG file. Its foot says which puzzle it's for. It has its own margins, and a browser that
-// added more would print it on two pages.
-pub fn page(title: Str, puzzle: Puzzle, content: Html) -> Text {
+// What a page's foot says of the puzzle that it's for.
+pub fn foot(puzzle: Puzzle) -> Text { "Seed {puzzle.seed}, level {puzzle.level.name}" }
+
+// Says which of a set's sheets a page is for. A page that's in no set has nothing here.
+pub fn sheet_label(x: F64, y: F64, sheet_number: Int?) -> Html {
+  n = sheet_number else return ""
+  text(x, y, "Sheet {n}", TextStyle { size: 5.0, is_bold: true })
+}
+
+// A whole SVG image. It has its own margins, and a browser that added more would print it on two
+// pages.
+pub fn page(title: Str, foot_words: Str, content: Html) -> Html {
   heading = text(margin, 20.0, title, TextStyle { size: 6.6, is_bold: true })
-  footer = text(
-    page_width - margin,
-    page_height - 7.5,
-    "Seed {puzzle.seed}, level {puzzle.level.name}",
-    TextStyle { size: 2.8, anchor: :end, ink: gray },
-  )
+  footer = text(page_width - margin, page_height - 7.5, foot_words, TextStyle {
+    size: 2.8,
+    anchor: :end,
+    ink: gray,
+  })
 
   // An Html literal can't have a style inside an svg. This one is fixed text, with no data in it.
   print_style = markup.any_html(`<style>@page { margin: 0 }</style>`)
-  svg: Html = """
+  """
     <svg xmlns="http://www.w3.org/2000/svg" width="{number(page_width)}mm" height="{number(page_height)}mm" viewBox="0 0 {number(page_width)} {number(page_height)}" font-family="Verdana, 'DejaVu Sans', sans-serif">
     <title>{title}</title>
     {print_style}
@@ -143,8 +151,6 @@ pub fn page(title: Str, puzzle: Puzzle, content: Html) -> Text {
     {heading}{content}{footer}</svg>
 
     """
-
-  svg.xml()
 }
 
 expect [-0.001, 2.0, 1.256].map(value => number(value)).join(" ") == "0 2 1.26"

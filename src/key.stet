@@ -94,12 +94,16 @@ fn card(master: Master, target: Target) -> Html {
   ])
 }
 
-pub fn draw(puzzle: Puzzle) -> Text uses markup.any_html {
+pub fn page(puzzle: Puzzle, sheet_number: Int?) -> Html uses markup.any_html {
   cards = puzzle.targets.map(target => card(puzzle.master, target))
   content = Html.join([
+    drawing.sheet_label(172.0, 20.0, sheet_number),
     drawing.paragraph(margin, 29.5, legend, TextStyle { size: 3.6 }),
     drawing.card_grid(cards, 44.0, card_height),
   ])
 
-  drawing.page("Where does the mirror go? The key", puzzle, content)
+  drawing.page("Where does the mirror go? The key", drawing.foot(puzzle), content)
 }
+
+// The key as an SVG file of its own.
+pub fn draw(puzzle: Puzzle) -> Text { page(puzzle, none).xml() }

@@ -159,9 +159,10 @@ test "every answer that a card could have is drawn right, and leaves room for th
       answer,
     }))
 
-    page = Layout.of(drawing.page("Test", puzzle, drawing.card_grid(cards, 44.0, card_height)))
-    proofreader.check_page(page)
-    for printed in page.cards { check_against_caption(printed) }
+    grid = drawing.card_grid(cards, 44.0, card_height)
+    paper = Layout.of(drawing.page("Test", drawing.foot(puzzle), grid).xml())
+    proofreader.check_page(paper)
+    for printed in paper.cards { check_against_caption(printed) }
   }
 }
 

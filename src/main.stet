@@ -36,7 +36,7 @@ fn save(puzzle: Puzzle, folder: cli.File) {
 
 fn run(options: Options) {
   // Without its sheet beside it, a key is only ever for the seed and the level that were given.
-  claim before key.draw(keyed) {
+  claim before key.page(keyed, _) {
     options.out is not none or (options.seed == keyed.seed and options.level == keyed.level)
   }
 

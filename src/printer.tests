@@ -233,6 +233,17 @@ pub fn print(svg: Str) -> Page {
   Page { bounds: Bounds { left: 0.0, top: 0.0, right: width, bottom: height }, elements }
 }
 
+// Cuts an HTML file into its pages, each of which is an SVG. It panics if the body has anything
+// else.
+pub fn pages(html: Str) -> List<Text> {
+  (_, some(rest)) = html.cut_text("<body>\n") else panic("a file has a body")
+  body = rest.strip_suffix("</body>\n</html>\n") else panic("unknown end of a file")
+  sections = body.strip_suffix("</section>\n") else panic("unknown end of a body")
+  sections.split_text("</section>\n").map(section => {
+    "{section.strip_prefix("<section>\n") else panic("unknown start of a section")}"
+  })
+}
+
 // Where the content lands on a page whose unit is 2 mm.
 fn printed_bounds(content: Str) -> List<F64> {
   start = `<svg width="200mm" height="100mm" viewBox="0 0 100 50"><title></title>`

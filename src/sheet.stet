@@ -46,7 +46,7 @@ fn name_line(y: F64) -> Html {
   ])
 }
 
-pub fn draw(puzzle: Puzzle) -> Text uses markup.any_html {
+pub fn page(puzzle: Puzzle, sheet_number: Int?) -> Html uses markup.any_html {
   master = Html.join([
     drawing.marked_border(puzzle.master.border, font_size: 4.0),
     drawing.pieces(puzzle.master.figure.pieces()),
@@ -56,9 +56,13 @@ pub fn draw(puzzle: Puzzle) -> Text uses markup.any_html {
     drawing.paragraph(margin, 29.5, instructions, TextStyle { size: 3.8 }),
     drawing.paragraph(margin, 72.0, warning, TextStyle { size: 3.8, is_bold: true }),
     name_line(87.0),
+    drawing.sheet_label(margin + card_width + 3.0, 87.0, sheet_number),
     drawing.placed(158.0, 50.0, master),
     drawing.card_grid(puzzle.targets.map(target => card(target.picture)), 92.0, card_height),
   ])
 
-  drawing.page("Where does the mirror go?", puzzle, content)
+  drawing.page("Where does the mirror go?", drawing.foot(puzzle), content)
 }
+
+// The sheet as an SVG file of its own.
+pub fn draw(puzzle: Puzzle) -> Text { page(puzzle, none).xml() }

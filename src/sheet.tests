@@ -49,7 +49,8 @@ test "a sheet is laid out at full size, and its cards differ only in their pictu
 
 test "the largest picture stays on its card, and off the answer boxes" {
   cards = drawing.card_grid(List.filled(6, card(blocks.largest_picture())), 92.0, card_height)
-  proofreader.check_page(Layout.of(drawing.page("Test", Puzzle.new(1, :easy), cards)))
+  foot = drawing.foot(Puzzle.new(1, :easy))
+  proofreader.check_page(Layout.of(drawing.page("Test", foot, cards).xml()))
 }
 
 test "a sheet whose impostor can be made between the dots doesn't say that no mirror can make it" {
