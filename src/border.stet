@@ -52,6 +52,32 @@ pub fn Border.viewpoint(self, mirror: Mirror) -> Mark? {
   if steps < 2 { none } else { (mirror.from + steps / 2 - 1) % @mark_count + 1 }
 }
 
+// The marks from `first` clockwise to `last`, with both of those.
+pub data Run { first: Mark, last: Mark }
+
+spec fn Run.includes(self, mark: Mark) -> Bool {
+  if @first <= @last { @first <= mark <= @last } else { mark >= @first or mark <= @last }
+}
+
+// Going clockwise from the mirror's start, the mark comes before its end.
+spec fn Mirror.faces(self, mark: Mark) -> Bool {
+  @from < mark < @to or mark < @to < @from or @to < @from < mark
+}
+
+// Every mark that's right to look from. There's none if the mirror stands between neighbors.
+pub fn Border.run_in_front(self, mirror: Mirror) -> Run? {
+  claim every mark: Mark {
+    if @is_marked(mirror) and mark <= @mark_count {
+      (result is some(run) and run.includes(mark)) == mirror.faces(mark)
+    }
+  }
+
+  claim if result is some(run) { run.first <= @mark_count and run.last <= @mark_count }
+
+  if @steps_in_front(mirror) < 2 { return none }
+  Run { first: mirror.from % @mark_count + 1, last: (mirror.to - 2).floor_mod(@mark_count) + 1 }
+}
+
 // Where a mirror stands: turning the paper by `degrees` makes it face right, along x = `offset`.
 pub data Stand { degrees: F64, offset: F64 }
 
