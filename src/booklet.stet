@@ -1,6 +1,7 @@
 // The two HTML files of a set, which a browser prints with a page on each piece of paper.
 import markup
 import ./key
+import ./marking
 import ./sheet
 import ./sheet_set { SheetSet }
 
@@ -43,5 +44,5 @@ pub fn sheets(set: SheetSet) -> Text uses markup.any_html {
 
 pub fn keys(set: SheetSet) -> Text uses markup.any_html {
   pages = List.filled_by(set.puzzles.size, i => key.page(set.puzzles[i], i + 1))
-  bind("Where does the mirror go? The keys", pages)
+  bind("Where does the mirror go? The keys", marking.pages(set) + pages)
 }

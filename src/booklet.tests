@@ -30,11 +30,11 @@ test "the sheets file has each seed's own sheet in order, and adds only its numb
   }
 }
 
-test "the keys file has each seed's own key in order, and adds only its number" {
+test "the keys file has the table, and then each seed's own key with only its number added" {
   pages = printer.pages(keys(small_set()))
-  expect pages.size == 6
+  expect pages.size == 7 and pages[0] == marking.pages(small_set())[0].xml()
   for i, (seed, level) in seeds_and_levels {
-    expect unnumbered(pages[i], i + 1) == key.draw(Puzzle.new(seed, level))
+    expect unnumbered(pages[i + 1], i + 1) == key.draw(Puzzle.new(seed, level))
   }
 }
 

@@ -13,7 +13,8 @@ pub const margin = 12.0
 
 pub const dark = "#22252b"
 pub const gray = "#6b7280"
-const pale = "#c5cad3"
+pub const pale = "#c5cad3"
+pub const highlight = "#b5179e"
 
 pub fn number(value: F64) -> Text { "{value.round_to(2) + 0.0}" }  // Adding 0 turns -0 into 0.
 
@@ -104,12 +105,14 @@ pub fn marked_border(border: Border, font_size: F64) -> Html {
 pub const card_width = 92.0
 const card_gap = 2.0
 
+pub fn card_letter(index: Int) -> Text { "{Char(u8('A' + index))}" }
+
 // Frames and letters the cards, two to a row, from `top` down. Each is drawn from
 // its own top left corner.
 pub fn card_grid(cards: [Html], top: F64, card_height: F64) -> Html {
   var svg: Html = ""
   for i, card in cards {
-    letter = text(3.0, 8.0, "{Char(u8('A' + i))}", TextStyle { size: 6.0, is_bold: true })
+    letter = text(3.0, 8.0, card_letter(i), TextStyle { size: 6.0, is_bold: true })
     svg.add(
       placed(
         margin + F64(i % 2) * (card_width + card_gap),

@@ -1,7 +1,7 @@
 // The page that the club's leader keeps. It has the sheet's cards in the same order.
 import markup
 import ./border { Border, Mirror, border_radius }
-import ./drawing { TextStyle, dark, margin, number }
+import ./drawing { TextStyle, dark, highlight, margin, number }
 import ./figure { Change }
 import ./geometry { Point }
 import ./master { Master }
@@ -9,7 +9,6 @@ import ./puzzle { Answer, Puzzle, Target }
 
 const card_height = 73.0
 const scale = 0.5
-const highlight = "#b5179e"
 
 const legend: [Str] = [
   "The thick line is the mirror, and the shaded part is hidden behind it. Look from the eye.",

@@ -1,4 +1,4 @@
-// The checks of a page's layout that the sheet and the key share.
+// The checks of a page's layout that the sheet, the key and the marking table share.
 import math { tau }
 import ./layout { Layout, Region }
 import ./overlay
@@ -34,10 +34,15 @@ fn crowding(region: Region, margin: F64) -> List<Text> {
   found
 }
 
-// The page fits A4 and US Letter, with room for a printer's margins, and has six lettered cards.
-pub fn check_page(page: Layout) {
+// The page fits A4 and US Letter, with room for a printer's margins.
+pub fn check_paper(page: Layout) {
   expect page.rest.bounds == Bounds { left: 0.0, top: 0.0, right: 210.0, bottom: 279.0 }
   expect crowding(page.rest, margin: 6.0) == []
+}
+
+// The page fits its paper, and has six lettered cards.
+pub fn check_page(page: Layout) {
+  check_paper(page)
   expect page.cards.size == 6
   for i, card in page.cards {
     expect card.texts().has("ABCDEF"[i..i + 1])
