@@ -1,26 +1,75 @@
 // Reads the command line, and prints or saves what the other modules make.
 import cli
 import io
+import ./booklet
 import ./key
 import ./puzzle { Level, Puzzle }
 import ./sheet
+import ./sheet_set { Count, Counts, SheetSet, max_sheet_count }
+
+// A count has a type of its own, so that whatever is wrong with one, the message gives the range.
+data GivenCount { count: Count }
+
+GivenCount is Shown {
+  fn text(self) -> Text { "{@count}" }
+}
+
+GivenCount is FromText {
+  misfit = "has to be a whole number, and a set has 1 to 40 sheets"
+  fn read(text: Str) -> GivenCount? { GivenCount { count: try Count.of(try text.to_int()) } }
+}
+
+fn count_of(given: GivenCount?) -> Count { given?.count else 0 }
+
+fn is_set(easy: GivenCount?, medium: GivenCount?, hard: GivenCount?) -> Bool {
+  easy is not none or medium is not none or hard is not none
+}
 
 // Makes a puzzle to solve with a pocket mirror, and prints its sheet as SVG.
+// With --easy, --medium or --hard, it makes a set of 1 to 40 numbered sheets, in which no four in a
+// row share an answer. A set is saved as two HTML files: the sheets, and the keys with a marking
+// table. It needs --out, and can't go with --key or --level.
 data Options {
-  // which puzzle to make; a new one if it's left out
+  // which puzzle to make, or the first of a set; a new one if it's left out
   seed: u32?,
   // how many pieces and marks there are; medium if it's left out
   level: Level?,
   // print the answer key instead; needs both --seed and --level, which are at the foot of the sheet
   key: Bool,
-  // save both the sheet and the key in this folder
+  // save both the sheet and the key, or a set's two files, in this folder
   out: cli.File?,
+  // how many easy sheets the set has; 0 if it's left out
+  easy: GivenCount?,
+  // how many medium sheets the set has; 0 if it's left out
+  medium: GivenCount?,
+  // how many hard sheets the set has; 0 if it's left out
+  hard: GivenCount?,
 }
-  where not key or out is none, "--out saves the key too, so leave out --key",
+  where not is_set(easy, medium, hard)
+      or 1 <= count_of(easy) + count_of(medium) + count_of(hard) <= max_sheet_count,
+    "the counts have to add up to a set of 1 to 40 sheets",
+    not is_set(easy, medium, hard) or not key, "a set comes with its keys, so leave out --key",
+    not is_set(easy, medium, hard) or level is none,
+    "a set's counts give its levels, so leave out --level",
+    not is_set(easy, medium, hard) or out is not none,
+    "a set needs --out, with a folder to save it in",
+    not key or out is none, "--out saves the key too, so leave out --key",
     not key or (seed is not none and level is not none),
     "--key needs both --seed and --level, which are at the foot of the sheet"
 
-Options is cli.Cli { level as "--level", out as "-o --out FOLDER" }
+Options is cli.Cli {
+  level as "--level",
+  out as "-o --out FOLDER",
+  easy as "--easy N",
+  medium as "--medium N",
+  hard as "--hard N"
+}
+
+// This is none unless a set was asked for.
+fn Options.counts(self) -> Counts? {
+  if not is_set(@easy, @medium, @hard) { return none }
+  Counts { easy: count_of(@easy), medium: count_of(@medium), hard: count_of(@hard) }
+}
 
 // A seed that the program picks has at most six digits, so that it's easy to copy from paper.
 const fresh_seed_count = 1_000_000
@@ -34,6 +83,21 @@ fn save(puzzle: Puzzle, folder: cli.File) {
   io.write_stdout("Saved {name}-sheet.svg and {name}-key.svg in {folder.text()}\n")
 }
 
+// Here too, the keys are saved first.
+fn save_set(set: SheetSet, folder: cli.File) {
+  io.make_folders(folder.path())
+  name = "set-{set.first_seed()}-{set.counts.easy}-{set.counts.medium}-{set.counts.hard}"
+  io.save("{folder.path()}/{name}-keys.html", booklet.keys(set))
+  io.save("{folder.path()}/{name}-sheets.html", booklet.sheets(set))
+
+  var report = ""
+  for i, puzzle in set.puzzles {
+    report.add("Sheet {i + 1}: seed {puzzle.seed}, level {puzzle.level.name}\n")
+  }
+
+  io.write_stdout("{report}Saved {name}-sheets.html and {name}-keys.html in {folder.text()}\n")
+}
+
 fn run(options: Options) {
   // Without its sheet beside it, a key is only ever for the seed and the level that were given.
   claim before key.page(keyed, _) {
@@ -41,6 +105,12 @@ fn run(options: Options) {
   }
 
   seed = options.seed else u32(Random.below(fresh_seed_count))
+  if options.counts() is some(counts) {
+    folder = options.out else panic("a set without --out is refused")
+    save_set(SheetSet.new(seed, counts), folder)
+    return
+  }
+
   puzzle = Puzzle.new(seed, options.level else :medium)
   if options.out is some(folder) {
     save(puzzle, folder)

@@ -156,6 +156,108 @@ test "--key prints the key that's named in full, or nothing" (seed: u32?, level:
   })
 }
 
+test "a set is saved as two files, and its sheets are listed" with scenarios {
+  set_time_limit(120s)
+  listed = """
+    Sheet 1: seed 455, level easy
+    Sheet 2: seed 456, level easy
+    Sheet 3: seed 465, level easy
+    Sheet 4: seed 468, level medium
+    Sheet 5: seed 471, level medium
+    Sheet 6: seed 474, level hard
+    Saved set-455-3-2-1-sheets.html and set-455-3-2-1-keys.html in club
+
+    """
+
+  set = SheetSet.new(455, Counts { easy: 3, medium: 2, hard: 1 })
+  with_tool(() => {
+    expect run_command("--easy 3 --medium 2 --hard 1 --seed 455 --out club")
+      == CommandResult { stdout: listed }
+    expect read_file("club/set-455-3-2-1-sheets.html") == booklet.sheets(set)
+    expect read_file("club/set-455-3-2-1-keys.html") == booklet.keys(set)
+  })
+}
+
+test "a set's counts come in any order or are left out, and its seeds wrap around" with scenarios {
+  set_time_limit(120s)
+  listed = """
+    Sheet 1: seed 4294967294, level hard
+    Sheet 2: seed 4294967295, level hard
+    Sheet 3: seed 0, level hard
+    Sheet 4: seed 1, level hard
+    Saved set-4294967294-0-0-4-sheets.html and set-4294967294-0-0-4-keys.html in club
+
+    """
+
+  with_tool(() => {
+    expect run_command("--hard 4 --easy 0 --seed 4294967294 --out club")
+      == CommandResult { stdout: listed }
+  })
+}
+
+test "a set replaces files of the same names" with scenarios {
+  file = "club/set-7-1-0-0-{each("keys", "sheets")}.html"
+  with_tool(() => {
+    write_file(file, "stale")
+    expect run_command("--easy 1 --seed 7 --out club").exit_code == 0
+    expect read_file(file) is some(html) and html.starts_with("<!doctype html>")
+  })
+}
+
+test "a set's keys are saved first, and nothing is listed unless both files are" with scenarios {
+  blocked = each("keys", "sheets")
+  with_tool(() => {
+    write_file("club/set-7-1-0-0-{blocked}.html/in-the-way", "")
+    failed = run_command("--easy 1 --seed 7 --out club")
+    expect failed.exit_code == 1 and failed.stdout == ""
+    expect failed.stderr.contains("set-7-1-0-0-{blocked}.html")
+    expect (read_file("club/set-7-1-0-0-keys.html") is not none) == (blocked == "sheets")
+    expect read_file("club/set-7-1-0-0-sheets.html") is none
+  })
+}
+
+test "a set that isn't of 1 to 40 sheets is refused with that range" with scenarios {
+  with_tool(() => {
+    for counts in ["--easy 20 --hard 21", "--medium 0", "--easy 40 --medium 40 --hard 40"] {
+      expect run_command("{counts} --seed 455 --out club")
+        == refusal("the counts have to add up to a set of 1 to 40 sheets")
+    }
+
+    for count in ["41", "-1", "2.5", "three", "9223372036854775807", "99999999999999999999"] {
+      expect run_command("--easy 5 --hard {count} --seed 455 --out club")
+        == refusal("--hard has to be a whole number, and a set has 1 to 40 sheets")
+    }
+  })
+}
+
+test "a set's refusal names the first of --key, --level and --out that's at fault" with scenarios {
+  count = each("--easy 3", "--medium 1", "--hard 40")
+  with_tool(() => {
+    for rest in ["--key", "--key --out club", "--level easy --key", "--level easy --key -o club"] {
+      expect run_command("{count} --seed 455 {rest}")
+        == refusal("a set comes with its keys, so leave out --key")
+    }
+
+    for rest in ["--level easy", "--level medium", "--level easy --out club"] {
+      expect run_command("{count} --seed 455 {rest}")
+        == refusal("a set's counts give its levels, so leave out --level")
+    }
+
+    expect run_command("{count} --seed 455")
+      == refusal("a set needs --out, with a folder to save it in")
+    expect run_command("{count} --key") == refusal("a set comes with its keys, so leave out --key")
+  })
+}
+
+test "--help explains sets" with scenarios {
+  with_tool(() => {
+    help = run_command("--help").stdout
+    for words in ["--easy N", "--medium N", "--hard N", "a set of 1 to 40", "It needs --out"] {
+      expect help.contains(words)
+    }
+  })
+}
+
 fn is_symmetric(card: [Shape]) -> Bool {
   corners = card.flat_map(shape => shape.corners.map(c => (shape.ink, c.x, c.y)))
   corners.all(((ink, x, y)) => corners.any(c => c.0 == ink and c.1 == -x and c.2 == y))
