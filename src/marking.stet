@@ -17,9 +17,9 @@ const plain: TextStyle = TextStyle { size: 3.2, anchor: :middle }
 const bold: TextStyle = TextStyle { ..plain, is_bold: true }
 
 const legend: [Str] = [
-  "A cell has the mirror's two dots, in either order, and then every dot to look from.",
-  "Those are a run, which goes clockwise and includes both ends: 3–5 means 3, 4 and 5.",
-  "A run can pass the top of the ring: on an easy sheet, 8–3 means 8, 1, 2 and 3.",
+  "A cell gives the mirror's two dots, which may be written in either order, and then a run.",
+  "Any dot in the run is right to look from. A run goes clockwise and includes both ends,",
+  "so 3–5 means 3, 4 and 5, and on an easy sheet 8–3 means 8, 1, 2 and 3.",
   "The top dot is 8 on an easy sheet, 12 on a medium one and 16 on a hard one.",
 ]
 
