@@ -35,6 +35,13 @@ spec fn share_an_answer(a: Puzzle, b: Puzzle) -> Bool {
   }
 }
 
+// In any four sheets in a row, no two share an answer.
+spec fn sit_apart(puzzles: [Puzzle]) -> Bool {
+  every i in 0..puzzles.size {
+    every j in 0..i { i - j >= 4 or not share_an_answer(puzzles[j], puzzles[i]) }
+  }
+}
+
 // The puzzles are in the order of their sheets, which are numbered from 1.
 pub type SheetSet { pub readonly counts: Counts, pub readonly puzzles: List<Puzzle> }
   claim @puzzles.size == @counts.easy + @counts.medium + @counts.hard
@@ -42,10 +49,7 @@ pub type SheetSet { pub readonly counts: Counts, pub readonly puzzles: List<Puzz
     (puzzle.level is :easy) == (i < @counts.easy)
       and (puzzle.level is :hard) == (i >= @puzzles.size - @counts.hard)
   }
-  // In any four sheets in a row, no two share an answer.
-  claim every i in 0..@puzzles.size {
-    every j in 0..i { i - j >= 4 or not share_an_answer(@puzzles[j], @puzzles[i]) }
-  }
+  claim sit_apart(@puzzles)
 
 // The mirror's two dots, with the smaller first. An impostor has none.
 fn dots(answer: Answer) -> (Int, Int)? {
@@ -64,10 +68,14 @@ fn clashes(a: Puzzle, b: Puzzle) -> Bool {
 // Tries one seed after another, until one gives a puzzle that can sit with these neighbors.
 fn next_puzzle(first_seed: u32, level: Level, neighbors: [Puzzle]) -> Puzzle {
   claim identical(result, Puzzle.new(result.seed, level))
+  claim result.level == level
   claim every neighbor in neighbors { not share_an_answer(neighbor, result) }
+  claim if neighbors.is_empty() { result.seed == first_seed }
 
   var seed = first_seed
   loop {
+    invariant if neighbors.is_empty() { seed == first_seed }
+
     puzzle = Puzzle.new(seed, level)
     if not neighbors.any(neighbor => clashes(neighbor, puzzle)) { return puzzle }
     seed = seed +% 1
@@ -81,6 +89,11 @@ pub fn SheetSet.new(first_seed: u32, counts: Counts) -> SheetSet uses nothing {
 
   var puzzles = List<Puzzle>(), seed = first_seed
   for index in 0..counts.total() {
+    invariant puzzles.size == index and sit_apart(puzzles)
+    invariant (if index == 0 { seed } else { puzzles[0].seed }) == first_seed
+    invariant every i, kept in puzzles { kept.level == counts.level_at(i) }
+    invariant every kept in puzzles { identical(kept, Puzzle.new(kept.seed, kept.level)) }
+
     puzzle = next_puzzle(seed, counts.level_at(index), puzzles.last_items(neighbor_count))
     seed = puzzle.seed +% 1
     puzzles.push(puzzle)
