@@ -62,7 +62,9 @@ counts = ["--easy", "2", "--medium", "18", "--hard", "1"]
 subprocess.run([os.environ["PROGRAM"], *counts, "--seed", "455", "--out", "."], check=True)
 for file, page_count in [("sheets", 21), ("keys", 23)]:
     for paper, paper_size in PAPERS.items():
-        pieces = list(pieces_of_paper(print_to_pdf(f"set-455-2-18-1-{file}.html", paper)))
+        pdf = print_to_pdf(f"set-455-2-18-1-{file}.html", paper)
+        assert pdf.count(b"/Type /Page\n") == page_count, (file, paper, "pages spill or are lost")
+        pieces = list(pieces_of_paper(pdf))
         assert len(pieces) == page_count, (file, paper, len(pieces))
         for size, commands in pieces:
             [edges] = backdrops(commands)
