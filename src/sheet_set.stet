@@ -65,16 +65,40 @@ fn clashes(a: Puzzle, b: Puzzle) -> Bool {
   }
 }
 
+// Each seed from `from` up to just before `to` gives a puzzle that shares an answer with a
+// neighbor.
+spec fn all_clash(from: u32, to: u32, level: Level, neighbors: [Puzzle]) -> Bool {
+  every seed: u32 {
+    if seed -% from < to -% from {
+      any neighbor in neighbors { share_an_answer(neighbor, Puzzle.new(seed, level)) }
+    }
+  }
+}
+
+// A seed is only passed over for sharing an answer with one of the three sheets before.
+spec fn skip_only_clashes(puzzles: [Puzzle]) -> Bool {
+  every i in 1..puzzles.size {
+    all_clash(
+      puzzles[i - 1].seed +% 1,
+      puzzles[i].seed,
+      puzzles[i].level,
+      puzzles[max(i - 3, 0)..i],
+    )
+  }
+}
+
 // Tries one seed after another, until one gives a puzzle that can sit with these neighbors.
 fn next_puzzle(first_seed: u32, level: Level, neighbors: [Puzzle]) -> Puzzle {
   claim identical(result, Puzzle.new(result.seed, level))
   claim result.level == level
   claim every neighbor in neighbors { not share_an_answer(neighbor, result) }
   claim if neighbors.is_empty() { result.seed == first_seed }
+  claim all_clash(first_seed, result.seed, level, neighbors)
 
   var seed = first_seed
   loop {
     invariant if neighbors.is_empty() { seed == first_seed }
+    invariant all_clash(first_seed, seed, level, neighbors)
 
     puzzle = Puzzle.new(seed, level)
     if not neighbors.any(neighbor => clashes(neighbor, puzzle)) { return puzzle }
@@ -86,11 +110,14 @@ fn next_puzzle(first_seed: u32, level: Level, neighbors: [Puzzle]) -> Puzzle {
 pub fn SheetSet.new(first_seed: u32, counts: Counts) -> SheetSet uses nothing {
   claim result.counts == counts and result.first_seed() == first_seed
   claim every puzzle in result.puzzles { identical(puzzle, Puzzle.new(puzzle.seed, puzzle.level)) }
+  claim skip_only_clashes(result.puzzles)
 
   var puzzles = List<Puzzle>(), seed = first_seed
   for index in 0..counts.total() {
     invariant puzzles.size == index and sit_apart(puzzles)
     invariant (if index == 0 { seed } else { puzzles[0].seed }) == first_seed
+    invariant if index > 0 { seed == puzzles[index - 1].seed +% 1 }
+    invariant skip_only_clashes(puzzles)
     invariant every i, kept in puzzles { kept.level == counts.level_at(i) }
     invariant every kept in puzzles { identical(kept, Puzzle.new(kept.seed, kept.level)) }
 
