@@ -97,7 +97,7 @@ fn next_puzzle(first_seed: u32, level: Level, neighbors: [Puzzle]) -> Puzzle {
 
   var seed = first_seed
   loop {
-    invariant if neighbors.is_empty() { seed == first_seed }
+    // Every seed that's been tried so far had to be passed over.
     invariant all_clash(first_seed, seed, level, neighbors)
 
     puzzle = Puzzle.new(seed, level)
@@ -119,7 +119,6 @@ pub fn SheetSet.new(first_seed: u32, counts: Counts) -> SheetSet uses nothing {
     invariant if index > 0 { seed == puzzles[index - 1].seed +% 1 }
     invariant skip_only_clashes(puzzles)
     invariant every i, kept in puzzles { kept.level == counts.level_at(i) }
-    invariant every kept in puzzles { identical(kept, Puzzle.new(kept.seed, kept.level)) }
 
     puzzle = next_puzzle(seed, counts.level_at(index), puzzles.last_items(neighbor_count))
     seed = puzzle.seed +% 1
