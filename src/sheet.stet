@@ -65,4 +65,4 @@ pub fn page(puzzle: Puzzle, sheet_number: Int?) -> Html uses markup.any_html {
 }
 
 // The sheet as an SVG file of its own.
-pub fn draw(puzzle: Puzzle) -> Text { page(puzzle, none).xml() }
+pub fn draw(puzzle: Puzzle) -> Text uses markup.any_html { page(puzzle, none).xml() }
