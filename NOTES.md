@@ -1,7 +1,7 @@
 # Notes
 
 ## Open questions
-1. Does "nothing in this file gives away an answer" reach past what a set's sheets file shows and prints? Its pages are today's sheets exactly, so they keep two things that today's have. The foot has the seed and the level, from which anyone with this program can make the key. And in the file's source, an impostor with swapped colors lists its colors in another order than the drawing does, which singles it out on about half of all sheets. That can't be seen on screen or on paper. Both stay, since the ticket asks for today's sheet.
+None.
 
 ## Rules that must always hold
 1. Every real picture can be made: stand the mirror where the key says, look from the side that it says, and there it is.
@@ -15,11 +15,12 @@
 9. In any four sheets in a row of a set, no two share an answer. They share one if, under the same letter, both have the impostor, or both mirrors have the same two dot numbers, whatever the side or the level.
 10. A set's marking table agrees with its printed sheets: a dot is in a run just when looking from it makes the picture.
 11. The same seed and counts always give the same set, and each sheet is the puzzle that its own seed and level give.
-12. Nothing in a set's sheets file gives away an answer: it has each seed's own sheet and its number, and nothing else about the puzzles.
+12. Nothing that a set's sheets file shows on screen or on paper gives away an answer: it has each seed's own sheet and its number, and nothing else about the puzzles.
 
 The limits are on the printed shapes. A match is the area that has the same color in both pictures, over the area of the larger, with their mirror lines together, either way up, and slid along that line by any distance at all. A tenth of a point is allowed for the rounding of printed coordinates. Pictures are compared in no other way, so two that are laid askew may match by more.
 
 ## Other rules
+- A sheet is judged by what shows on screen and on paper, so two things stay as limits. Its foot has the seed and the level, from which anyone with this program can make the key. And in the file's source, an impostor with swapped colors lists its colors in another order than the drawing does, which singles it out on about half of all sheets.
 - A picture that's a little under a limit may be turned down too.
 - Only mirrors from dot to dot count, as the sheet's warning says. A mirror between the dots can now and then make the impostor.
 - A figure's pieces all have different colors, and no two have the same shape and size. At least one has no line of symmetry, so the figure has none either.
