@@ -1,7 +1,7 @@
 # Notes
 
 ## Open questions
-None.
+1. What should `--example` do when picture A is the impostor, as it is for about one seed in six (easy 2, medium 9, hard 2)? No numbers are right for it (rule 13), and the pictures can't change places (rules 6 and 14). Crossing A out, or filling in B just on those sheets, would show on paper which is the impostor (rule 4). So for now such a seed is refused if it was given, and is never picked if `--seed` was left out. If B will do, though a child who knows that the example is usually A could then tell, every seed can have an example.
 
 ## Rules that must always hold
 1. Every real picture can be made: stand the mirror where the key says, look from the side that it says, and there it is.
@@ -16,6 +16,8 @@ None.
 10. A set's marking table agrees with its printed sheets: a dot is in a run just when looking from it makes the picture.
 11. The same seed and counts always give the same set, and each sheet is the puzzle that its own seed and level give.
 12. Nothing that a set's sheets file shows on screen or on paper gives away an answer: it has each seed's own sheet and its number, and nothing else about the puzzles.
+13. The numbers that are filled in on an example are right: a mirror stood there, and seen from there, makes that picture.
+14. A sheet with an example is marked from the same key as the plain sheet for its seed and level.
 
 The limits are on the printed shapes. A match is the area that has the same color in both pictures, over the area of the larger, with their mirror lines together, either way up, and slid along that line by any distance at all. A tenth of a point is allowed for the rounding of printed coordinates. Pictures are compared in no other way, so two that are laid askew may match by more.
 
@@ -31,7 +33,9 @@ The limits are on the printed shapes. A match is the area that has the same colo
 - A seed is from 0 to 4294967295. One that the program picks has at most six digits.
 - `--key` can't go with `--out`. Unless a set is asked for, the message says that, even if the seed or the level is missing too.
 - `--out` makes its folder if need be, and saves LEVEL-SEED-key.svg and then LEVEL-SEED-sheet.svg, replacing files of those names.
-- A set is saved in the same way, as set-SEED-EASY-MEDIUM-HARD-keys.html and then set-SEED-EASY-MEDIUM-HARD-sheets.html. Neither file mentions the folder.
+- `--example` fills in picture A with the key's three numbers, in dark type that's no smaller than the instructions, and adds the word "Example" to its card. With `--out`, that sheet is saved as LEVEL-SEED-example.svg, and a plain one is left alone.
+- `--example` is refused with `--key`, with a set, or with a given seed whose picture A is the impostor. Any other mistake in the command line is reported first. The message for such a seed doesn't say which picture is the impostor.
+- A set is saved in the same way as a sheet, as set-SEED-EASY-MEDIUM-HARD-keys.html and then set-SEED-EASY-MEDIUM-HARD-sheets.html. Neither file mentions the folder.
 - If a set is asked for wrongly in several ways, the message is about the first of these: a value that can't be read, the total, `--key`, `--level` and `--out`. A count that's negative or isn't a whole number gets the range too.
 - A run never includes the mirror's own two dots.
 - The exit code is 2 for a wrong command line, and 1 if a page can't be saved or printed.
