@@ -48,6 +48,8 @@ fn Border.steps_in_front(self, mirror: Mirror) -> Int {
 
 // The mark to look from. There's none in front of a mirror that stands between neighbors.
 pub fn Border.viewpoint(self, mirror: Mirror) -> Mark? {
+  claim if @is_marked(mirror) and result is some(mark) { mark <= @mark_count and mirror.faces(mark) }
+
   steps = @steps_in_front(mirror)
   if steps < 2 { none } else { (mirror.from + steps / 2 - 1) % @mark_count + 1 }
 }
@@ -60,7 +62,7 @@ spec fn Run.includes(self, mark: Mark) -> Bool {
 }
 
 // Going clockwise from the mirror's start, the mark comes before its end.
-spec fn Mirror.faces(self, mark: Mark) -> Bool {
+pub spec fn Mirror.faces(self, mark: Mark) -> Bool {
   @from < mark < @to or mark < @to < @from or @to < @from < mark
 }
 
