@@ -48,7 +48,9 @@ fn Border.steps_in_front(self, mirror: Mirror) -> Int {
 
 // The mark to look from. There's none in front of a mirror that stands between neighbors.
 pub fn Border.viewpoint(self, mirror: Mirror) -> Mark? {
-  claim if @is_marked(mirror) and result is some(mark) { mark <= @mark_count and mirror.faces(mark) }
+  claim if @is_marked(mirror) and result is some(mark) {
+    mark <= @mark_count and mirror.faces(mark)
+  }
 
   steps = @steps_in_front(mirror)
   if steps < 2 { none } else { (mirror.from + steps / 2 - 1) % @mark_count + 1 }

@@ -1,6 +1,7 @@
 // The page that each child gets. The figure and the pictures are all at full size.
 import markup
 import ./drawing { TextStyle, card_width, gray, margin }
+import ./example { Example }
 import ./geometry { Point }
 import ./picture { Picture, max_picture_width }
 import ./puzzle { Puzzle }
@@ -23,18 +24,27 @@ const warning: [Str] = [
   "dot to dot can make it. Cross it out!",
 ]
 
-fn answer_box(y: F64, label: Str) -> Html {
+fn answer_box(y: F64, label: Str, written: Int?) -> Html {
   caption = drawing.text(0.0, -1.0, label, TextStyle { size: 2.5, ink: gray })
-  drawing.placed(3.0, y, Html.join([caption, drawing.frame(12.0, 8.0)]))
+  var svg = Html.join([caption, drawing.frame(12.0, 8.0)])
+  if written is some(mark) {
+    svg.add(drawing.text(6.0, 5.8, "{mark}", TextStyle { size: 5.0, anchor: :middle }))
+  }
+
+  drawing.placed(3.0, y, svg)
 }
 
-// This takes the picture alone, so that nothing on a card can depend on its answer.
-fn card(picture: Picture) -> Html {
+// It's below the card's letter and narrow, since a picture may take all the room to its right.
+fn example_label() -> Html { drawing.text(3.0, 12.0, "Example", TextStyle { size: 3.0 }) }
+
+// This isn't given the picture's answer, so that only an example's card can depend on it.
+fn card(picture: Picture, example: Example? = none) -> Html {
   center_x = card_width - 2.5 - max_picture_width / 2.0
   Html.join([
-    answer_box(17.0, "from"),
-    answer_box(31.0, "to"),
-    answer_box(45.0, "look from"),
+    if example is none { "" } else { example_label() },
+    answer_box(17.0, "from", example?.from),
+    answer_box(31.0, "to", example?.to),
+    answer_box(45.0, "look from", example?.look_from),
     drawing.placed(center_x, card_height / 2.0, drawing.centered(picture)),
   ])
 }
@@ -46,11 +56,16 @@ fn name_line(y: F64) -> Html {
   ])
 }
 
-pub fn page(puzzle: Puzzle, sheet_number: Int?) -> Html uses markup.any_html {
+pub fn page(puzzle: Puzzle, sheet_number: Int?, example: Example? = none) -> Html
+    uses markup.any_html {
   master = Html.join([
     drawing.marked_border(puzzle.master.border, font_size: 4.0),
     drawing.pieces(puzzle.master.figure.pieces()),
   ])
+
+  cards = List.filled_by(puzzle.targets.size, i => {
+    card(puzzle.targets[i].picture, if i == 0 { example } else { none })
+  })
 
   content = Html.join([
     drawing.paragraph(margin, 29.5, instructions, TextStyle { size: 3.8 }),
@@ -58,11 +73,13 @@ pub fn page(puzzle: Puzzle, sheet_number: Int?) -> Html uses markup.any_html {
     name_line(87.0),
     drawing.sheet_label(margin + card_width + 3.0, 87.0, sheet_number),
     drawing.placed(158.0, 50.0, master),
-    drawing.card_grid(puzzle.targets.map(target => card(target.picture)), 92.0, card_height),
+    drawing.card_grid(cards, 92.0, card_height),
   ])
 
   drawing.page("Where does the mirror go?", drawing.foot(puzzle), content)
 }
 
 // The sheet as an SVG file of its own.
-pub fn draw(puzzle: Puzzle) -> Text uses markup.any_html { page(puzzle, none).xml() }
+pub fn draw(puzzle: Puzzle, example: Example? = none) -> Text uses markup.any_html {
+  page(puzzle, none, example).xml()
+}

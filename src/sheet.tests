@@ -1,11 +1,12 @@
 import math { tau }
 import ./blocks
+import ./key
 import ./layout { Layout, Region }
 import ./overlay
-import ./printer { Paint, Spot }
+import ./printer { Element, Paint, Spot }
 import ./proofreader
 import ./puzzle { Level }
-import ./solver
+import ./solver { Move }
 
 // How each thing on a card is painted, and where its middle is, to a tenth of a millimeter. The
 // picture counts as one thing, without its colors.
@@ -88,4 +89,91 @@ test "no mirror that a sheet's warning speaks of makes its impostor" (seed: u32,
       expect not overlay.reaches(impostor, overlay.in_front(pieces, from, to), 75.1)
     }
   }
+}
+
+// The one text in each of a card's boxes, from the top down. A box has its label just above it.
+fn written_in_boxes(card: Region) -> List<Element> {
+  texts = card.all(:text)
+  ["from", "to", "look from"].map(words => {
+    label = texts.first_where(text => text.words == words) else panic("a box has a label")
+    [box] = card.all(:rect).filter(rect => 0.0 < rect.bounds.top - label.bounds.bottom < 2.0)
+      else panic("a label has one box")
+    [written] = texts.filter(text => box.bounds.holds(text.bounds, margin: 1.0))
+      else panic("a box has one number")
+    written
+  })
+}
+
+fn read_example(card: Region) -> Move {
+  [from, to, eye] = written_in_boxes(card).filter_map(text => text.words.to_int())
+    else panic("each box has a number")
+  Move { from, to, eye }
+}
+
+// The proofreader wants every box empty. A number has room if it's inside a box that has.
+fn without_numbers(take page: Layout) -> Layout {
+  numbers = written_in_boxes(page.cards[0])
+  page.cards[0].elements.retain(element => not numbers.has(element))
+  page
+}
+
+fn type_size(text: Element) -> F64 { text.bounds.bottom - text.bounds.top }
+
+fn check_example(puzzle: Puzzle, example: Example) {
+  svg = draw(puzzle, example)
+  page = Layout.of(svg)
+
+  // The boxes say what the key does, and a mirror that's stood there makes the picture.
+  move = read_example(page.cards[0])
+  expect move == solver.read_key(key.draw(puzzle))[0]
+  paper = solver.read_sheet(svg)
+  (from, to) = paper.facing(move)
+  seen = overlay.in_front(paper.master, paper.marks[from - 1], paper.marks[to - 1])
+  expect overlay.reaches(overlay.right_half(paper.cards[0]), seen, 99.0)
+
+  instruction = page.rest.all(:text).first_where(text => text.words.starts_with("Stand your"))
+    else panic("a sheet has instructions")
+  for number in written_in_boxes(page.cards[0]) {
+    expect number.paint == instruction.paint and type_size(number) >= type_size(instruction)
+  }
+
+  // The word has room too. Without it and the numbers, this is the plain sheet.
+  var rubbed_out = without_numbers(page)
+  proofreader.check_page(rubbed_out)
+  expect rubbed_out.cards[0].texts().count(text => text == "Example") == 1
+  rubbed_out.cards[0].elements.retain(element => element.words != "Example")
+  expect rubbed_out == Layout.of(draw(puzzle))
+}
+
+test "an example's numbers are the key's and make picture A, and the rest is the plain sheet" (
+  seed: u32,
+  level: Level,
+) {
+  set_time_limit(120s)
+  puzzle = Puzzle.new(seed, level)
+  match Example.of(puzzle) {
+    some(example) => check_example(puzzle, example)
+    none => expect solver.read_key(key.draw(puzzle))[0] is none
+  }
+}
+
+test "the ticket's three examples are printed with its numbers" {
+  (seed, level, move): (u32, Level, Move) = each(
+    (455, :easy, Move { from: 2, to: 6, eye: 4 }),
+    (455, :medium, Move { from: 5, to: 10, eye: 1 }),
+    (31, :hard, Move { from: 1, to: 8, eye: 12 }),
+  )
+
+  puzzle = Puzzle.new(seed, level)
+  example = Example.of(puzzle) else panic("picture A is real")
+  expect read_example(Layout.of(draw(puzzle, example)).cards[0]) == move
+  check_example(puzzle, example)
+}
+
+test "an example's word and its widest numbers have room beside the largest picture" {
+  var cards = List.filled(6, card(blocks.largest_picture()))
+  cards[0] = card(blocks.largest_picture(), Example { from: 10, to: 16, look_from: 13 })
+  page = Layout.of(drawing.page("Test", "Test", drawing.card_grid(cards, 92.0, card_height)).xml())
+  proofreader.check_page(without_numbers(page))
+  expect read_example(page.cards[0]) == Move { from: 10, to: 16, eye: 13 }
 }
