@@ -2,6 +2,7 @@
 import cli
 import io
 import ./booklet
+import ./example { Example }
 import ./key
 import ./puzzle { Level, Puzzle }
 import ./sheet
@@ -29,6 +30,8 @@ fn is_set(easy: GivenCount?, medium: GivenCount?, hard: GivenCount?) -> Bool {
 // With --easy, --medium or --hard, it makes a set of 1 to 40 numbered sheets, in which no four in a
 // row share an answer. A set is saved as two HTML files: the sheets, and the keys with a marking
 // table. It needs --out, and can't go with --key or --level.
+// With --example, a single sheet comes with picture A done, for a child who's new. That can't go
+// with --key or a set, or with a seed whose picture A is the impostor, as about one in six is.
 data Options {
   // which puzzle to make, or the first of a set; a new one if it's left out
   seed: u32?,
@@ -36,6 +39,8 @@ data Options {
   level: Level?,
   // print the answer key instead; needs both --seed and --level, which are at the foot of the sheet
   key: Bool,
+  // fill in picture A's boxes; with --out, the sheet's name ends in example instead of sheet
+  example: Bool,
   // save both the sheet and the key, or a set's two files, in this folder
   out: cli.File?,
   // how many easy sheets the set has; 0 if it's left out
@@ -55,7 +60,10 @@ data Options {
     "a set needs --out, with a folder to save it in",
     not key or out is none, "--out saves the key too, so leave out --key",
     not key or (seed is not none and level is not none),
-    "--key needs both --seed and --level, which are at the foot of the sheet"
+    "--key needs both --seed and --level, which are at the foot of the sheet",
+    not example or not key, "a key has no boxes to fill in, so leave out --example",
+    not example or not is_set(easy, medium, hard),
+    "only a single sheet can have an example, so leave out --example"
 
 Options is cli.Cli {
   level as "--level",
@@ -75,12 +83,13 @@ fn Options.counts(self) -> Counts? {
 const fresh_seed_count = 1_000_000
 
 // The key is saved first, so that a failure never leaves a sheet without its answers.
-fn save(puzzle: Puzzle, folder: cli.File) {
+fn save(puzzle: Puzzle, example: Example?, folder: cli.File) {
   io.make_folders(folder.path())
   name = "{puzzle.level.name}-{puzzle.seed}"
+  kind = if example is none { "sheet" } else { "example" }
   io.save("{folder.path()}/{name}-key.svg", key.draw(puzzle))
-  io.save("{folder.path()}/{name}-sheet.svg", sheet.draw(puzzle))
-  io.write_stdout("Saved {name}-sheet.svg and {name}-key.svg in {folder.text()}\n")
+  io.save("{folder.path()}/{name}-{kind}.svg", sheet.draw(puzzle, example))
+  io.write_stdout("Saved {name}-{kind}.svg and {name}-key.svg in {folder.text()}\n")
 }
 
 // Here too, the keys are saved first.
@@ -98,6 +107,9 @@ fn save_set(set: SheetSet, folder: cli.File) {
   io.write_stdout("{report}Saved {name}-sheets.html and {name}-keys.html in {folder.text()}\n")
 }
 
+// The seed's picture A is the impostor, so there's nothing to fill in.
+type NoExample {}
+
 fn run(options: Options) {
   // Without its sheet beside it, a key is only ever for the seed and the level that were given.
   claim before key.page(keyed, _) {
@@ -112,16 +124,27 @@ fn run(options: Options) {
   }
 
   puzzle = Puzzle.new(seed, options.level else :medium)
+  example: Example? = if options.example { Example.of(puzzle) else fail NoExample {} } else { none }
   if options.out is some(folder) {
-    save(puzzle, folder)
+    save(puzzle, example, folder)
   } else {
-    io.write_stdout(if options.key { key.draw(puzzle) } else { sheet.draw(puzzle) })
+    io.write_stdout(if options.key { key.draw(puzzle) } else { sheet.draw(puzzle, example) })
   }
 }
 
 fn main() -> u8 {
   options = cli.read<Options>("mirror-puzzle") catch e { return cli.report(e) }
-  run(options) catch e { return io.report(1, "mirror-puzzle: {e}") }
+  run(options) catch e {
+    return match e {
+      NoExample(_) => cli.report(
+        cli.invalid(
+          "mirror-puzzle",
+          "--example can't go with this seed at this level, so try another",
+        )
+      )
+      io.Error(reason) => io.report(1, "mirror-puzzle: {reason}")
+    }
+  }
 
   0
 }

@@ -258,6 +258,119 @@ test "--help explains sets" with scenarios {
   })
 }
 
+fn example_sheet(seed: u32, level: Level) -> Text {
+  puzzle = Puzzle.new(seed, level)
+  sheet.draw(puzzle, Example.of(puzzle) else panic("picture A is real"))
+}
+
+test "--example prints the sheet with picture A done" with scenarios {
+  with_tool(() => {
+    expect run_command("--example --seed 455 --level easy")
+      == CommandResult { stdout: example_sheet(455, :easy) }
+    expect run_command("--seed 455 --example")
+      == CommandResult { stdout: example_sheet(455, :medium) }
+  })
+}
+
+test "--example with --out saves the example, and the plain sheet's key" with scenarios {
+  (arguments, seed, level, folder): (Str, u32, Level, Str) = each(
+    ("--example --seed 455 --level easy --out club", 455, :easy, "club"),
+    ("--seed 455 --example -o club", 455, :medium, "club"),
+    ("--level hard --seed 31 --out club/new --example", 31, :hard, "club/new"),
+  )
+
+  with_tool(() => {
+    name = "{level}-{seed}"
+    expect run_command(arguments)
+      == CommandResult { stdout: "Saved {name}-example.svg and {name}-key.svg in {folder}\n" }
+    expect read_file("{folder}/{name}-example.svg") == example_sheet(seed, level)
+    expect read_file("{folder}/{name}-key.svg")
+      == run_command("--seed {seed} --level {level} --key").stdout
+    expect read_file("{folder}/{name}-sheet.svg") is none
+  })
+}
+
+test "an example replaces an older example, and never a plain sheet" with scenarios {
+  with_tool(() => {
+    write_file("club/easy-455-example.svg", "stale")
+    expect run_command("--seed 455 --level easy --out club")
+      == CommandResult { stdout: "Saved easy-455-sheet.svg and easy-455-key.svg in club\n" }
+    expect read_file("club/easy-455-example.svg") == "stale"
+
+    expect run_command("--example --seed 455 --level easy --out club").exit_code == 0
+    expect read_file("club/easy-455-example.svg") == example_sheet(455, :easy)
+    expect read_file("club/easy-455-sheet.svg") == sheet.draw(Puzzle.new(455, :easy))
+  })
+}
+
+test "if its folder or its key can't be saved, no example is" with scenarios {
+  (in_the_way, named) = each(("club", "club"), ("club/easy-455-key.svg/x", "easy-455-key.svg"))
+  with_tool(() => {
+    write_file(in_the_way, "a file\n")
+    failed = run_command("--example --seed 455 --level easy --out club")
+    expect failed.exit_code == 1 and failed.stdout == "" and failed.stderr.contains(named)
+    expect read_file("club/easy-455-example.svg") is none
+  })
+}
+
+test "--example is refused with --key or a set, and nothing is saved" with scenarios {
+  with_tool(() => {
+    expect run_command("--example --key --seed 455 --level easy")
+      == refusal("a key has no boxes to fill in, so leave out --example")
+    for count in ["--easy 2", "--medium 1", "--hard 40"] {
+      expect run_command("--example {count} --seed 455 --out club")
+        == refusal("only a single sheet can have an example, so leave out --example")
+    }
+
+    expect read_file("club/set-455-2-0-0-keys.html") is none
+  })
+}
+
+test "any other mistake gets the message that it gets without --example" with scenarios {
+  with_tool(() => {
+    for arguments in [
+      "--easy 2 --seed 455",
+      "--easy 0 --out club",
+      "--easy 41 --out club",
+      "--easy 2 --key --out club",
+      "--easy 2 --level easy --out club",
+      "--key",
+      "--key --seed 455",
+      "--key --seed 455 --level easy --out club",
+      "--seed x",
+      "--seed 2 --level easy extra",
+    ] {
+      refused = run_command(arguments)
+      expect refused.exit_code == 2 and run_command("--example {arguments}") == refused
+    }
+  })
+}
+
+test "--example is refused for a seed whose picture A is the impostor" with scenarios {
+  (level, seed) = each(("easy", 2), ("medium", 9), ("hard", 2))
+  with_tool(() => {
+    for out in ["", " --out club"] {
+      expect run_command("--example --seed {seed} --level {level}{out}")
+        == refusal("--example can't go with this seed at this level, so try another")
+    }
+
+    for page in ["key", "example", "sheet"] {
+      expect read_file("club/{level}-{seed}-{page}.svg") is none
+    }
+
+    expect run_command("--seed {seed} --level {level}").exit_code == 0
+  })
+}
+
+test "--help explains the example" with scenarios {
+  with_tool(() => {
+    help = run_command("--help").stdout
+    for words in ["--example", "picture A done", "ends in example", "picture A is the impostor"] {
+      expect help.contains(words)
+    }
+  })
+}
+
 fn is_symmetric(card: [Shape]) -> Bool {
   corners = card.flat_map(shape => shape.corners.map(c => (shape.ink, c.x, c.y)))
   corners.all(((ink, x, y)) => corners.any(c => c.0 == ink and c.1 == -x and c.2 == y))
