@@ -31,7 +31,7 @@ fn is_set(easy: GivenCount?, medium: GivenCount?, hard: GivenCount?) -> Bool {
 // row share an answer. A set is saved as two HTML files: the sheets, and the keys with a marking
 // table. It needs --out, and can't go with --key or --level.
 // With --example, a single sheet comes with picture A done, for a child who's new. That can't go
-// with --key or a set, or with a seed whose picture A is the impostor, as about one in six is.
+// with --key or a set, or with a --seed whose picture A is the impostor (about one in six).
 data Options {
   // which puzzle to make, or the first of a set; a new one if it's left out
   seed: u32?,
@@ -82,6 +82,19 @@ fn Options.counts(self) -> Counts? {
 // A seed that the program picks has at most six digits, so that it's easy to copy from paper.
 const fresh_seed_count = 1_000_000
 
+fn Options.seed_or_fresh(self) -> u32 { @seed else u32(Random.below(fresh_seed_count)) }
+
+// If the program picks the seed for an example, it picks again until picture A is real.
+fn Options.puzzle(self) -> Puzzle {
+  claim result.level == (@level else :medium) and (@seed is none or @seed == result.seed)
+  claim if @example and @seed is none { result.targets[0].answer is :real(_) }
+
+  loop {
+    puzzle = Puzzle.new(@seed_or_fresh(), @level else :medium)
+    if not @example or @seed is not none or Example.of(puzzle) is not none { return puzzle }
+  }
+}
+
 // The key is saved first, so that a failure never leaves a sheet without its answers.
 fn save(puzzle: Puzzle, example: Example?, folder: cli.File) {
   io.make_folders(folder.path())
@@ -116,14 +129,22 @@ fn run(options: Options) {
     options.out is not none or (options.seed == keyed.seed and options.level == keyed.level)
   }
 
-  seed = options.seed else u32(Random.below(fresh_seed_count))
+  // A sheet has numbers filled in just when that was asked for, and they're its own puzzle's.
+  claim before sheet.page(shown, _, filled) {
+    if options.example {
+      filled is not none and filled == Example.of(shown)
+    } else {
+      filled is none
+    }
+  }
+
   if options.counts() is some(counts) {
     folder = options.out else panic("a set without --out is refused")
-    save_set(SheetSet.new(seed, counts), folder)
+    save_set(SheetSet.new(options.seed_or_fresh(), counts), folder)
     return
   }
 
-  puzzle = Puzzle.new(seed, options.level else :medium)
+  puzzle = options.puzzle()
   example: Example? = if options.example { Example.of(puzzle) else fail NoExample {} } else { none }
   if options.out is some(folder) {
     save(puzzle, example, folder)

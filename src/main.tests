@@ -362,6 +362,15 @@ test "--example is refused for a seed whose picture A is the impostor" with scen
   })
 }
 
+test "a seed that's picked is passed over only for an example that it can't have" with scenarios {
+  with_tool(() => {
+    // On medium sheets, picture A is the impostor for 9 and for 11.
+    for seed in [9, 11, 455, 9] { Random.below.answer_next(seed) }
+    expect run_command("--example") == CommandResult { stdout: example_sheet(455, :medium) }
+    expect run_command("") == CommandResult { stdout: sheet.draw(Puzzle.new(9, :medium)) }
+  })
+}
+
 test "--help explains the example" with scenarios {
   with_tool(() => {
     help = run_command("--help").stdout

@@ -15,6 +15,16 @@ test "$seed" -le 999999
 "$PROGRAM" --level hard --seed "$seed" | cmp - "club/hard-$seed-sheet.svg"
 "$PROGRAM" --level hard --seed "$seed" --key | cmp - "club/hard-$seed-key.svg"
 
+# Every seed that it picks for an example can have one, which a given seed may not.
+for _ in $(seq 20); do "$PROGRAM" --example --level easy --out new > /dev/null; done
+for page in new/easy-*-example.svg; do
+  seed=$(sed -n 's/.*>Seed \([0-9]*\), level easy<.*/\1/p' "$page")
+  test "$seed" -le 999999
+  grep -q '>Example<' "$page"
+  "$PROGRAM" --level easy --seed "$seed" --example | cmp - "$page"
+  "$PROGRAM" --level easy --seed "$seed" --key | cmp - "new/easy-$seed-key.svg"
+done
+
 # A page that can't be printed is a failure.
 if [ -w /dev/full ]; then
   status=0
