@@ -2,6 +2,7 @@
 import ./border { Mark, Mirror }
 import ./master { view }
 import ./puzzle { Puzzle }
+import ./written_answer { WrittenAnswer }
 
 // What's written in the boxes of picture A.
 pub data Example { from: Mark, to: Mark, look_from: Mark }
@@ -33,7 +34,6 @@ pub fn Example.of(puzzle: Puzzle) -> Example? uses nothing {
   }
 
   :real(mirror) = puzzle.targets[0].answer else return none
-  look_from = puzzle.master.border.viewpoint(mirror)
-    else panic("a mirror between neighboring marks doesn't cut the figure")
-  Example { from: min(mirror.from, mirror.to), to: max(mirror.from, mirror.to), look_from }
+  written = WrittenAnswer.of(puzzle.master.border, mirror)
+  Example { from: written.ends.from, to: written.ends.to, look_from: written.look_from }
 }

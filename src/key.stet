@@ -6,6 +6,7 @@ import ./figure { Change }
 import ./geometry { Point }
 import ./master { Master }
 import ./puzzle { Answer, Puzzle, Target }
+import ./written_answer { WrittenAnswer }
 
 const card_height = 73.0
 const scale = 0.5
@@ -43,17 +44,14 @@ fn eye(center: Point) -> Html {
   ]))
 }
 
-fn viewpoint(border: Border, mirror: Mirror) -> Int {
-  border.viewpoint(mirror) else panic("a mirror between neighboring marks doesn't cut the figure")
-}
-
 fn diagram(master: Master, answer: Answer) -> Html {
   border = master.border
   var svg = drawing.pieces(master.figure.pieces())
   if answer is :real(mirror) {
     svg.add(shade(border, mirror))
     svg.add(drawing.line(border.position(mirror.from), border.position(mirror.to), 1.5, highlight))
-    svg.add(eye(border.position(viewpoint(border, mirror), border_radius + 15.0)))
+    look_from = WrittenAnswer.of(border, mirror).look_from
+    svg.add(eye(border.position(look_from, border_radius + 15.0)))
   }
 
   svg.add(drawing.marked_border(border, font_size: 5.0))
@@ -69,11 +67,14 @@ fn explanation(change: Change) -> Text {
 
 fn caption(border: Border, answer: Answer) -> Html {
   (verdict, detail, ink) = match answer {
-    :real(mirror) => (
-      "Mirror from {min(mirror.from, mirror.to)} to {max(mirror.from, mirror.to)}",
-      "Look from {viewpoint(border, mirror)}.",
-      dark,
-    )
+    :real(mirror) => {
+      written = WrittenAnswer.of(border, mirror)
+      (
+        "Mirror from {written.ends.from} to {written.ends.to}",
+        "Look from {written.look_from}.",
+        dark,
+      )
+    }
     :impostor(change) => ("Impostor", explanation(change), highlight)
   }
 

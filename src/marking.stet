@@ -5,6 +5,7 @@ import ./drawing { TextStyle, highlight, margin, pale }
 import ./geometry { Point }
 import ./puzzle { Answer, Puzzle, target_count }
 import ./sheet_set { SheetSet }
+import ./written_answer { WrittenAnswer }
 
 const rows_per_page = 20
 const row_height = 10.0
@@ -28,12 +29,10 @@ fn one_line(words: Str, style: TextStyle) -> Html { drawing.text(0.0, 1.15, word
 
 fn answer_cell(border: Border, answer: Answer) -> Html {
   :real(mirror) = answer else return one_line("Impostor", TextStyle { ..bold, ink: highlight })
-  run = border.run_in_front(mirror)
-    else panic("a mirror between neighboring marks doesn't cut the figure")
-  dots = "{min(mirror.from, mirror.to)} to {max(mirror.from, mirror.to)},"
+  written = WrittenAnswer.of(border, mirror)
   Html.join([
-    drawing.text(0.0, -0.85, dots, bold),
-    drawing.text(0.0, 3.15, "look {run.first}–{run.last}", plain),
+    drawing.text(0.0, -0.85, "{written.ends.from} to {written.ends.to},", bold),
+    drawing.text(0.0, 3.15, "look {written.run.first}–{written.run.last}", plain),
   ])
 }
 

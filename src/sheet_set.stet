@@ -1,5 +1,6 @@
 // Chooses the puzzles for a whole club, so that children who sit together can't copy.
 import ./puzzle { Answer, Level, Puzzle, target_count }
+import ./written_answer { Ends }
 
 pub const max_sheet_count = 40
 
@@ -51,10 +52,10 @@ pub type SheetSet { pub readonly counts: Counts, pub readonly puzzles: List<Puzz
   }
   claim sit_apart(@puzzles)
 
-// The mirror's two dots, with the smaller first. An impostor has none.
-fn dots(answer: Answer) -> (Int, Int)? {
+// The two dots that a child writes for the mirror. An impostor has none.
+fn dots(answer: Answer) -> Ends? {
   :real(mirror) = answer else return none
-  (min(mirror.from, mirror.to), max(mirror.from, mirror.to))
+  Ends.of(mirror)
 }
 
 fn clashes(a: Puzzle, b: Puzzle) -> Bool {
