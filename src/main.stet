@@ -95,29 +95,40 @@ fn Options.puzzle(self) -> Puzzle {
   }
 }
 
-// The key is saved first, so that a failure never leaves a sheet without its answers.
-fn save(puzzle: Puzzle, example: Example?, folder: cli.File) {
+data OutputFile { name: Text, contents: Text }
+
+// The answers are saved first, so that a failure never leaves a sheet without its key. Nothing is
+// printed until both files are saved.
+fn save(folder: cli.File, questions: OutputFile, answers: OutputFile, listing: Str = "") {
   io.make_folders(folder.path())
-  name = "{puzzle.level.name}-{puzzle.seed}"
-  kind = if example is none { "sheet" } else { "example" }
-  io.save("{folder.path()}/{name}-key.svg", key.draw(puzzle))
-  io.save("{folder.path()}/{name}-{kind}.svg", sheet.draw(puzzle, example))
-  io.write_stdout("Saved {name}-{kind}.svg and {name}-key.svg in {folder.text()}\n")
+  io.save("{folder.path()}/{answers.name}", answers.contents)
+  io.save("{folder.path()}/{questions.name}", questions.contents)
+  io.write_stdout("{listing}Saved {questions.name} and {answers.name} in {folder.text()}\n")
 }
 
-// Here too, the keys are saved first.
-fn save_set(set: SheetSet, folder: cli.File) {
-  io.make_folders(folder.path())
-  name = "set-{set.first_seed()}-{set.counts.easy}-{set.counts.medium}-{set.counts.hard}"
-  io.save("{folder.path()}/{name}-keys.html", booklet.keys(set))
-  io.save("{folder.path()}/{name}-sheets.html", booklet.sheets(set))
+fn save_sheet(puzzle: Puzzle, example: Example?, folder: cli.File) {
+  name = "{puzzle.level.name}-{puzzle.seed}"
+  kind = if example is none { "sheet" } else { "example" }
+  save(
+    folder,
+    questions: OutputFile { name: "{name}-{kind}.svg", contents: sheet.draw(puzzle, example) },
+    answers: OutputFile { name: "{name}-key.svg", contents: key.draw(puzzle) },
+  )
+}
 
-  var report = ""
+fn save_set(set: SheetSet, folder: cli.File) {
+  var listing = ""
   for i, puzzle in set.puzzles {
-    report.add("Sheet {i + 1}: seed {puzzle.seed}, level {puzzle.level.name}\n")
+    listing.add("Sheet {i + 1}: seed {puzzle.seed}, level {puzzle.level.name}\n")
   }
 
-  io.write_stdout("{report}Saved {name}-sheets.html and {name}-keys.html in {folder.text()}\n")
+  name = "set-{set.first_seed()}-{set.counts.easy}-{set.counts.medium}-{set.counts.hard}"
+  save(
+    folder,
+    questions: OutputFile { name: "{name}-sheets.html", contents: booklet.sheets(set) },
+    answers: OutputFile { name: "{name}-keys.html", contents: booklet.keys(set) },
+    listing,
+  )
 }
 
 // The seed's picture A is the impostor, so there's nothing to fill in.
@@ -147,7 +158,7 @@ fn run(options: Options) {
   puzzle = options.puzzle()
   example: Example? = if options.example { Example.of(puzzle) else fail NoExample {} } else { none }
   if options.out is some(folder) {
-    save(puzzle, example, folder)
+    save_sheet(puzzle, example, folder)
   } else {
     io.write_stdout(if options.key { key.draw(puzzle) } else { sheet.draw(puzzle, example) })
   }
