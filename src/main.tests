@@ -3,6 +3,7 @@ import random
 import server/scenarios { CommandResult, read_file, run_command, write_file }
 import ./layout { Shape }
 import ./overlay
+import ./sheet_set { Counts }
 import ./solver
 
 fn with_tool(scene: fn()) { scenarios.run(main, autostart: false, scene) }
