@@ -1,8 +1,9 @@
 // Finds out whether what a key says of its impostor is true, from the printed shapes alone.
 import ./layout { Shape }
 import ./overlay
+import ./pocket_mirror
 import ./printer { Spot }
-import ./solver { Sheet }
+import ./reader { Sheet }
 
 // What a person would call each ink. This is kept apart from the program's own table on purpose.
 const color_names: [(Str, Str)] = [
@@ -30,7 +31,7 @@ fn edges(corners: [Spot]) -> List<(Spot, Spot)> {
 fn is_on_edge(spot: Spot, from: Spot, to: Spot) -> Bool {
   spot.distance(from) < slack
     or (max(spot.distance(from), spot.distance(to)) < from.distance(to)
-      and solver.side(from, to, spot).abs() < slack)
+      and spot.distance_to_right(from, to).abs() < slack)
 }
 
 // The corners needn't be the outline's own. Where a mirror runs along an edge, rounding can make it
@@ -77,9 +78,9 @@ fn top(shape: Shape, way_up: F64) -> F64 {
 
 // What each marked mirror makes of a figure, laid on the half in each way.
 fn laid_views(marks: [Spot], figure: [Shape], half: [Shape]) -> List<List<Shape>> {
-  marks.flat_map(from => marks.filter(to => to != from).flat_map(to => {
-    layings(without_hairs(overlay.in_front(figure, from, to)), half)
-  }))
+  pocket_mirror.all(marks).flat_map(mirror => {
+    layings(without_hairs(overlay.seen_in(mirror, figure)), half)
+  })
 }
 
 fn have_swapped(paper: Sheet, half: [Shape], one: Str, other: Str) -> Bool {

@@ -4,8 +4,8 @@ import ./layout { Layout, Region, Shape }
 import ./printer { Spot }
 import ./proofreader
 import ./puzzle { Level }
+import ./reader { Move }
 import ./sheet
-import ./solver { Move }
 
 const clock: Border = Border { mark_count: 12 }
 
@@ -83,12 +83,12 @@ fn check_shade(card: Region, move: Move) {
   expect shading.outline.all(spot => spot.distance(ring.center()).is_near(15.0, 0.02))
 
   (from, to) = (dot(card, move.from), dot(card, move.to))
-  is_eye_positive = solver.side(from, to, dot(card, move.eye)) > 0.0
+  is_eye_positive = dot(card, move.eye).distance_to_right(from, to) > 0.0
   for i in 0..30 * 30 {
     spot = Spot { x: ring.left + F64(i % 30), y: ring.top + F64(i / 30) }
-    side = solver.side(from, to, spot)
+    side = spot.distance_to_right(from, to)
     if spot.distance(ring.center()) < 14.95 and side.abs() > 0.01 {
-      expect solver.covers(shading.outline, spot) == ((side > 0.0) != is_eye_positive)
+      expect printer.covers(shading.outline, spot) == ((side > 0.0) != is_eye_positive)
     }
   }
 }
@@ -107,7 +107,7 @@ fn check_eye(card: Region, move: Move) {
 // The drawing on a card has to say what its caption does.
 fn check_against_caption(card: Region) {
   proofreader.check_drawing(card, radius: 15.0)
-  move = solver.read_caption(card) else {
+  move = reader.read_caption(card) else {
     expect card.all(:line).is_empty() and card.all(:path).is_empty()
     return
   }
@@ -167,7 +167,7 @@ test "every answer that a card could have is drawn right, and leaves room for th
 }
 
 fn check_explanation(puzzle: Puzzle) {
-  paper = solver.read_sheet(sheet.draw(puzzle))
+  paper = reader.read_sheet(sheet.draw(puzzle))
   cards = Layout.of(draw(puzzle)).cards
   slot = cards.find_where(each => each.texts().has("Impostor")) else panic("there's an impostor")
   truths = detective.true_explanations(paper, paper.cards[slot])
@@ -193,7 +193,7 @@ test "an impostor has no other true explanation, and a real picture has none" {
     (Level.medium, "The orange piece has moved."),
   )
 
-  paper = solver.read_sheet(sheet.draw(Puzzle.new(7, level)))
+  paper = reader.read_sheet(sheet.draw(Puzzle.new(7, level)))
   expect paper.cards.map(card => detective.true_explanations(paper, card).join(" "))
     == ["", "", "", "", truths, ""]
 }

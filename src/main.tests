@@ -3,8 +3,10 @@ import random
 import server/scenarios { CommandResult, read_file, run_command, write_file }
 import ./layout { Shape }
 import ./overlay
+import ./pocket_mirror
+import ./reader
 import ./sheet_set { Counts }
-import ./solver
+import ./solver { Tracing }
 
 fn with_tool(scene: fn()) { scenarios.run(main, autostart: false, scene) }
 
@@ -26,7 +28,7 @@ test "a seed has the answers that it had in earlier builds" with scenarios {
   )
 
   with_tool(() => {
-    moves = solver.read_key(run_command("--seed 7 --level {level} --key").stdout)
+    moves = reader.read_key(run_command("--seed 7 --level {level} --key").stdout)
     answers = moves.map(move => move.map(m => "{m.from}-{m.to} from {m.eye}") else "impostor")
     expect answers.join(", ") == kept
   })
@@ -389,15 +391,15 @@ fn is_symmetric(card: [Shape]) -> Bool {
 // The solver's specks measure an area to within a few percent. So it asks 90% of a true match, and
 // allows five points above the program's own limits of 75% and 50%.
 fn check_by_solving(sheet_svg: Str, key_svg: Str) {
-  paper = solver.read_sheet(sheet_svg)
-  moves = solver.read_key(key_svg)
+  paper = reader.read_sheet(sheet_svg)
+  moves = reader.read_key(key_svg)
   expect paper.cards.size == 6 and moves.size == 6 and moves.count(move => move is none) == 1
 
   // A piece that's cut is drawn once, and any other twice, so two builds never have the same inks.
   expect Set.of(paper.cards.map(card => card.map(shape => shape.ink).sorted())).size == 6
 
-  tracings = paper.cards.map(card => paper.tracing(card))
-  clouds = paper.cards.map(card => paper.specks(card))
+  tracings = paper.cards.map(card => Tracing.of(paper, card))
+  clouds = paper.cards.map(card => solver.specks_of(paper, card))
   for i, card in paper.cards {
     expect is_symmetric(card)
     expect card.all(shape => shape.corners.all(corner => corner.x.abs() <= 36.0))
@@ -409,18 +411,15 @@ fn check_by_solving(sheet_svg: Str, key_svg: Str) {
     }
   }
 
-  master = paper.specks(paper.master)
-  answers = moves.map(move => move.map(each => paper.facing(each)))
-  for from, from_spot in paper.marks {
-    for to, to_spot in paper.marks {
-      if from == to { continue }
-      seen = solver.mirrored(master, from_spot, to_spot)
-      for i, tracing in tracings {
-        if answers[i] == (from + 1, to + 1) {
-          expect tracing.matches(seen, 0.9)
-        } else {
-          expect not tracing.matches(seen, 0.8)
-        }
+  master = solver.specks_of(paper, paper.master)
+  answers = moves.map(move => move.map(each => pocket_mirror.following(each, paper.marks)))
+  for mirror in pocket_mirror.all(paper.marks) {
+    seen = solver.mirrored(master, mirror)
+    for i, tracing in tracings {
+      if answers[i] == mirror {
+        expect tracing.matches(seen, 0.9)
+      } else {
+        expect not tracing.matches(seen, 0.8)
       }
     }
   }
@@ -445,8 +444,9 @@ test "a sheet with a small, thin picture, which coarser specks once measured bad
 // Lists each place where the printed shapes break the limits of 75% and 50%. The program's own
 // shapes aren't rounded, so these may be a tenth of a point over.
 fn broken_limits(sheet_svg: Str, key_svg: Str) -> List<Text> {
-  paper = solver.read_sheet(sheet_svg)
-  answers = solver.read_key(key_svg).map(move => move.map(each => paper.facing(each)))
+  paper = reader.read_sheet(sheet_svg)
+  answers = reader.read_key(key_svg)
+    .map(move => move.map(each => pocket_mirror.following(each, paper.marks)))
   cards = paper.cards.map(card => overlay.right_half(card))
   letters = "ABCDEF".char_list()
   var broken = List<Text>()
@@ -456,15 +456,13 @@ fn broken_limits(sheet_svg: Str, key_svg: Str) -> List<Text> {
     }
   }
 
-  for from, from_spot in paper.marks {
-    for to, to_spot in paper.marks {
-      if from == to { continue }
-      seen = overlay.in_front(paper.master, from_spot, to_spot)
-      for i, card in cards {
-        is_answer = answers[i] == (from + 1, to + 1)
-        if overlay.reaches(card, seen, if is_answer { 99.0 } else { 75.1 }) != is_answer {
-          broken.push("the key is wrong about {letters[i]} and the mirror {from + 1} to {to + 1}")
-        }
+  for mirror in pocket_mirror.all(paper.marks) {
+    seen = overlay.seen_in(mirror, paper.master)
+    for i, card in cards {
+      is_answer = answers[i] == mirror
+      if overlay.reaches(card, seen, if is_answer { 99.0 } else { 75.1 }) != is_answer {
+        dots = "{mirror.from.number} to {mirror.to.number}"
+        broken.push("the key is wrong about {letters[i]} and the mirror {dots}")
       }
     }
   }

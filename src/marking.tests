@@ -1,12 +1,13 @@
 import ./border { Mirror }
 import ./layout { Layout }
 import ./overlay
+import ./pocket_mirror
 import ./printer { Bounds }
 import ./proofreader
 import ./puzzle { Level }
+import ./reader { Sheet }
 import ./sheet
 import ./sheet_set { Counts }
-import ./solver
 
 // Reads a printed table by its ruled lines. A cell's lines are joined from the top down.
 fn read_table(svg: Str) -> List<List<Text>> {
@@ -57,18 +58,15 @@ fn marked_right(cell: Str, dot_count: Int) -> Set<(Int, Int, Int)> {
 }
 
 // Every answer that makes a card's picture, found by standing a mirror on the printed sheet.
-fn truly_right(paper: solver.Sheet, card: Int) -> Set<(Int, Int, Int)> {
+fn truly_right(paper: Sheet, card: Int) -> Set<(Int, Int, Int)> {
   picture = overlay.right_half(paper.cards[card])
   var answers = Set<(Int, Int, Int)>()
-  for from, from_spot in paper.marks {
-    for to, to_spot in paper.marks {
-      if from == to { continue }
-      seen = overlay.in_front(paper.master, from_spot, to_spot)
-      if not overlay.reaches(picture, seen, 99.0) { continue }
-      for eye, eye_spot in paper.marks {
-        if solver.side(from_spot, to_spot, eye_spot) > 0.1 {
-          answers.add((min(from, to) + 1, max(from, to) + 1, eye + 1))
-        }
+  for mirror in pocket_mirror.all(paper.marks) {
+    if not overlay.reaches(picture, overlay.seen_in(mirror, paper.master), 99.0) { continue }
+    (from, to) = (mirror.from.number, mirror.to.number)
+    for eye in pocket_mirror.dots(paper.marks) {
+      if mirror.distance_in_front(eye.spot) > 0.1 {
+        answers.add((min(from, to), max(from, to), eye.number))
       }
     }
   }
@@ -78,7 +76,7 @@ fn truly_right(paper: solver.Sheet, card: Int) -> Set<(Int, Int, Int)> {
 
 fn check_row(cells: [Text], sheet_number: Int, puzzle: Puzzle) {
   expect cells.size == 9 and cells[..3] == ["{sheet_number}", "{puzzle.level}", "{puzzle.seed}"]
-  paper = solver.read_sheet(sheet.page(puzzle, sheet_number).xml())
+  paper = reader.read_sheet(sheet.page(puzzle, sheet_number).xml())
   for card, cell in cells[3..] {
     expect marked_right(cell, paper.marks.size) == truly_right(paper, card)
   }

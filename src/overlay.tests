@@ -1,17 +1,22 @@
 // Measures the match between two symmetric pictures exactly, by intersecting their polygons. Like
 // the solver, it uses none of the program's code. A picture is given as its right half.
 import ./layout { Shape }
+import ./pocket_mirror { PocketMirror }
 import ./printer { Spot }
 
-// Positive on one side of the line and negative on the other.
-fn side(from: Spot, to: Spot, spot: Spot) -> F64 {
+// Twice the area of the triangle, in square millimeters. It's positive if the spot is on one side
+// of the line, and negative on the other.
+fn cross_product(from: Spot, to: Spot, spot: Spot) -> F64 {
   (to.x - from.x) * (spot.y - from.y) - (to.y - from.y) * (spot.x - from.x)
 }
 
 // Positive if the inside is on the positive side of each edge.
 fn signed_area(corners: [Spot]) -> F64 {
   var doubled = 0.0
-  for i in 2..corners.size { doubled += side(corners[0], corners[i - 1], corners[i]) }
+  for i in 2..corners.size {
+    doubled += cross_product(corners[0], corners[i - 1], corners[i])
+  }
+
   doubled / 2.0
 }
 
@@ -20,9 +25,9 @@ pub fn area(shapes: [Shape]) -> F64 { shapes.sum(shape => signed_area(shape.corn
 // The part of a polygon that's on the positive side of a line.
 pub fn clipped(corners: [Spot], from: Spot, to: Spot) -> List<Spot> {
   var kept = List<Spot>(), a = corners.last() else return []
-  var a_side = side(from, to, a)
+  var a_side = cross_product(from, to, a)
   for b in corners {
-    b_side = side(from, to, b)
+    b_side = cross_product(from, to, b)
     if a_side * b_side < 0.0 {
       share = a_side / (a_side - b_side)
       kept.push(Spot { x: a.x + share * (b.x - a.x), y: a.y + share * (b.y - a.y) })
@@ -44,11 +49,16 @@ pub fn in_front(shapes: [Shape], from: Spot, to: Spot) -> List<Shape> {
     .map(shape => Shape {
       ink: shape.ink,
       corners: clipped(shape.corners, from, to).map(spot => Spot {
-        x: side(from, to, spot) / length,
-        y: side(from, square_to, spot) / length,
+        x: cross_product(from, to, spot) / length,
+        y: cross_product(from, square_to, spot) / length,
       }),
     })
     .filter(shape => shape.corners.size >= 3)
+}
+
+// The half of its picture that's in front of the mirror.
+pub fn seen_in(mirror: PocketMirror, shapes: [Shape]) -> List<Shape> {
+  in_front(shapes, mirror.from.spot, mirror.to.spot)
 }
 
 pub fn right_half(card: [Shape]) -> List<Shape> {

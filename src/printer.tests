@@ -7,6 +7,27 @@ pub data Spot { x: F64, y: F64 }
 
 pub fn Spot.distance(self, other: Spot) -> F64 { (@x - other.x).hypot(@y - other.y) }
 
+// How far the spot is from the line, in millimeters. It's positive on the right, going from `from`
+// to `to`, and negative on the left.
+pub fn Spot.distance_to_right(self, from: Spot, to: Spot) -> F64 {
+  ((to.x - from.x) * (@y - from.y) - (to.y - from.y) * (@x - from.x)) / from.distance(to)
+}
+
+// Counts the edges that a ray to the right crosses.
+pub fn covers(outline: [Spot], spot: Spot) -> Bool {
+  var is_inside = false, a = outline[outline.size - 1]
+  for b in outline {
+    if (a.y > spot.y) != (b.y > spot.y)
+        and spot.x < a.x + (spot.y - a.y) * (b.x - a.x) / (b.y - a.y) {
+      is_inside = not is_inside
+    }
+
+    a = b
+  }
+
+  is_inside
+}
+
 pub data Bounds { left: F64, top: F64, right: F64, bottom: F64 }
 
 pub fn Bounds.of(spots: [Spot]) -> Bounds {

@@ -3,10 +3,11 @@ import ./blocks
 import ./key
 import ./layout { Layout, Region }
 import ./overlay
+import ./pocket_mirror
 import ./printer { Element, Paint, Spot }
 import ./proofreader
 import ./puzzle { Level }
-import ./solver { Move }
+import ./reader { Move }
 
 // How each thing on a card is painted, and where its middle is, to a tenth of a millimeter. The
 // picture counts as one thing, without its colors.
@@ -57,7 +58,7 @@ test "the largest picture stays on its card, and off the answer boxes" {
 test "a sheet whose impostor can be made between the dots doesn't say that no mirror can make it" {
   puzzle = Puzzle.new(7664, :easy)
   svg = draw(puzzle)
-  paper = solver.read_sheet(svg)
+  paper = reader.read_sheet(svg)
   expect puzzle.targets[1].answer is :impostor(_)
 
   // This mirror runs from between dots 5 and 6 to between dots 1 and 2.
@@ -83,11 +84,8 @@ test "no mirror that a sheet's warning speaks of makes its impostor" (seed: u32,
     puzzle.targets.find_where(target => target.answer is :impostor(_)) else panic("there's one")
   impostor = overlay.right_half(page.cards[slot].picture())
   pieces = page.rest.drawing().pieces
-  ends = ends_in_warning(page)
-  for from in ends {
-    for to in ends.filter(end => end != from) {
-      expect not overlay.reaches(impostor, overlay.in_front(pieces, from, to), 75.1)
-    }
+  for mirror in pocket_mirror.all(ends_in_warning(page)) {
+    expect not overlay.reaches(impostor, overlay.seen_in(mirror, pieces), 75.1)
   }
 }
 
@@ -125,10 +123,9 @@ fn check_example(puzzle: Puzzle, example: Example) {
 
   // The boxes say what the key does, and a mirror that's stood there makes the picture.
   move = read_example(page.cards[0])
-  expect move == solver.read_key(key.draw(puzzle))[0]
-  paper = solver.read_sheet(svg)
-  (from, to) = paper.facing(move)
-  seen = overlay.in_front(paper.master, paper.marks[from - 1], paper.marks[to - 1])
+  expect move == reader.read_key(key.draw(puzzle))[0]
+  paper = reader.read_sheet(svg)
+  seen = overlay.seen_in(pocket_mirror.following(move, paper.marks), paper.master)
   expect overlay.reaches(overlay.right_half(paper.cards[0]), seen, 99.0)
 
   instruction = page.rest.all(:text).first_where(text => text.words.starts_with("Stand your"))
@@ -153,7 +150,7 @@ test "an example's numbers are the key's and make picture A, and the rest is the
   puzzle = Puzzle.new(seed, level)
   match Example.of(puzzle) {
     some(example) => check_example(puzzle, example)
-    none => expect solver.read_key(key.draw(puzzle))[0] is none
+    none => expect reader.read_key(key.draw(puzzle))[0] is none
   }
 }
 

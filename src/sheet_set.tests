@@ -1,6 +1,6 @@
 import ./border { Mirror }
 import ./key
-import ./solver
+import ./reader
 
 fn seeds(first_seed: u32, easy: Count, medium: Count, hard: Count) -> List<u32> {
   SheetSet.new(first_seed, Counts { easy, medium, hard }).puzzles.map(puzzle => puzzle.seed)
@@ -27,7 +27,7 @@ test "the side that a mirror is seen from, and the trick of an impostor, make no
 // What a child could copy from a sheet, going by its printed key.
 fn printed_answers(seed: u32, level: Level) -> Set<Text> {
   var answers = Set<Text>()
-  for letter, move in solver.read_key(key.draw(Puzzle.new(seed, level))) {
+  for letter, move in reader.read_key(key.draw(Puzzle.new(seed, level))) {
     answers.add("{letter}: {move.map(m => "{m.from} to {m.to}") else "impostor"}")
   }
 
