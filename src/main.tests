@@ -1,12 +1,9 @@
 // These tests run the real main on a simulated machine.
 import random
 import server/scenarios { CommandResult, read_file, run_command, write_file }
-import ./layout { Shape }
-import ./overlay
-import ./pocket_mirror
+import ./printed_puzzle
 import ./reader
 import ./sheet_set { Counts }
-import ./solver { Tracing }
 
 fn with_tool(scene: fn()) { scenarios.run(main, autostart: false, scene) }
 
@@ -62,6 +59,18 @@ test "--out saves the same two pages that would be printed" with scenarios {
     expect read_file("club/monday/easy-7-sheet.svg") == run_command("--seed 7 --level easy").stdout
     expect read_file("club/monday/easy-7-key.svg")
       == run_command("--seed 7 --level easy --key").stdout
+  })
+}
+
+test "--out saves a puzzle's own sheet and key" with scenarios {
+  (seed, level) = printed_puzzle.edge_cases[each(0..printed_puzzle.edge_cases.size)]
+  puzzle = Puzzle.new(seed, level)
+  with_tool(() => {
+    name = "{level}-{seed}"
+    expect run_command("--seed {seed} --level {level} --out club")
+      == CommandResult { stdout: "Saved {name}-sheet.svg and {name}-key.svg in club\n" }
+    expect read_file("club/{name}-sheet.svg") == sheet.draw(puzzle)
+    expect read_file("club/{name}-key.svg") == key.draw(puzzle)
   })
 }
 
@@ -381,117 +390,4 @@ test "--help explains the example" with scenarios {
       expect help.contains(words)
     }
   })
-}
-
-fn is_symmetric(card: [Shape]) -> Bool {
-  corners = card.flat_map(shape => shape.corners.map(c => (shape.ink, c.x, c.y)))
-  corners.all(((ink, x, y)) => corners.any(c => c.0 == ink and c.1 == -x and c.2 == y))
-}
-
-// The solver's specks measure an area to within a few percent. So it asks 90% of a true match, and
-// allows five points above the program's own limits of 75% and 50%.
-fn check_by_solving(sheet_svg: Str, key_svg: Str) {
-  paper = reader.read_sheet(sheet_svg)
-  moves = reader.read_key(key_svg)
-  expect paper.cards.size == 6 and moves.size == 6 and moves.count(move => move is none) == 1
-
-  // A piece that's cut is drawn once, and any other twice, so two builds never have the same inks.
-  expect Set.of(paper.cards.map(card => card.map(shape => shape.ink).sorted())).size == 6
-
-  tracings = paper.cards.map(card => Tracing.of(paper, card))
-  clouds = paper.cards.map(card => solver.specks_of(paper, card))
-  for i, card in paper.cards {
-    expect is_symmetric(card)
-    expect card.all(shape => shape.corners.all(corner => corner.x.abs() <= 36.0))
-    tracing = tracings[i]
-    for other in clouds[..i] {
-      // Laid askew, any two views can match by about half, which is the figure itself. So the
-      // limit of 50% is for pictures that are upright or upside down.
-      expect not tracing.matches(other, 0.55, angle_count: 2) and not tracing.matches(other, 0.8)
-    }
-  }
-
-  master = solver.specks_of(paper, paper.master)
-  answers = moves.map(move => move.map(each => pocket_mirror.following(each, paper.marks)))
-  for mirror in pocket_mirror.all(paper.marks) {
-    seen = solver.mirrored(master, mirror)
-    for i, tracing in tracings {
-      if answers[i] == mirror {
-        expect tracing.matches(seen, 0.9)
-      } else {
-        expect not tracing.matches(seen, 0.8)
-      }
-    }
-  }
-}
-
-test "solving the printed sheet gives just the printed key's answers" (seed: u32, level: Level) {
-  set_time_limit(120s)
-  puzzle = Puzzle.new(seed, level)
-  check_by_solving(sheet.draw(puzzle), key.draw(puzzle))
-}
-
-test "the largest seed, which once gave two cards that matched by half when laid askew" {
-  puzzle = Puzzle.new(4294967295, :easy)
-  check_by_solving(sheet.draw(puzzle), key.draw(puzzle))
-}
-
-test "a sheet with a small, thin picture, which coarser specks once measured badly" {
-  puzzle = Puzzle.new(24, :easy)
-  check_by_solving(sheet.draw(puzzle), key.draw(puzzle))
-}
-
-// Lists each place where the printed shapes break the limits of 75% and 50%. The program's own
-// shapes aren't rounded, so these may be a tenth of a point over.
-fn broken_limits(sheet_svg: Str, key_svg: Str) -> List<Text> {
-  paper = reader.read_sheet(sheet_svg)
-  answers = reader.read_key(key_svg)
-    .map(move => move.map(each => pocket_mirror.following(each, paper.marks)))
-  cards = paper.cards.map(card => overlay.right_half(card))
-  letters = "ABCDEF".char_list()
-  var broken = List<Text>()
-  for i, card in cards {
-    for j, earlier in cards[..i] {
-      if overlay.reaches(card, earlier, 50.1) { broken.push("{letters[j]} is like {letters[i]}") }
-    }
-  }
-
-  for mirror in pocket_mirror.all(paper.marks) {
-    seen = overlay.seen_in(mirror, paper.master)
-    for i, card in cards {
-      is_answer = answers[i] == mirror
-      if overlay.reaches(card, seen, if is_answer { 99.0 } else { 75.1 }) != is_answer {
-        dots = "{mirror.from.number} to {mirror.to.number}"
-        broken.push("the key is wrong about {letters[i]} and the mirror {dots}")
-      }
-    }
-  }
-
-  broken
-}
-
-test "sheets that once came too close to a limit are saved within the limits" with scenarios {
-  (level, seed) = each(
-    ("easy", 455),
-    ("medium", 378),
-    ("hard", 81),
-    ("hard", 475),
-    ("easy", 64),
-    ("easy", 4294967295),
-  )
-
-  with_tool(() => {
-    name = "{level}-{seed}"
-    expect run_command("--seed {seed} --level {level} --out club")
-      == CommandResult { stdout: "Saved {name}-sheet.svg and {name}-key.svg in club\n" }
-    sheet_svg = read_file("club/{name}-sheet.svg") else panic("the sheet is saved")
-    key_svg = read_file("club/{name}-key.svg") else panic("the key is saved")
-    expect broken_limits(sheet_svg, key_svg) == []
-  })
-}
-
-test "the printed shapes of any sheet keep the limits" (seed: u32, level: Level) {
-  set_time_limit(120s)
-  puzzle = Puzzle.new(seed, level)
-  expect broken_limits(sheet.draw(puzzle), key.draw(puzzle)) == []
 }
