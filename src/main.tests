@@ -86,26 +86,6 @@ test "without a level the sheet is medium, and --out saves it with its own key" 
   })
 }
 
-test "--out replaces pages of the same names" with scenarios {
-  page = each("key", "sheet")
-  with_tool(() => {
-    write_file("club/easy-7-{page}.svg", "stale")
-    expect run_command("--seed 7 --level easy --out club").exit_code == 0
-    expect read_file("club/easy-7-{page}.svg") is some(svg) and svg.starts_with("<svg ")
-  })
-}
-
-test "if the key can't be saved, the command fails and saves no sheet" with scenarios {
-  with_tool(() => {
-    write_file("club/easy-7-key.svg/in-the-way", "")
-    failed = run_command("--seed 7 --level easy --out club")
-    expect failed.exit_code == 1
-      and failed.stdout == ""
-      and failed.stderr.contains("easy-7-key.svg")
-    expect read_file("club/easy-7-sheet.svg") is none
-  })
-}
-
 test "a wrong command line is refused" with scenarios {
   with_tool(() => {
     for arguments in [
@@ -207,27 +187,6 @@ test "a set's counts come in any order or are left out, and its seeds wrap aroun
   })
 }
 
-test "a set replaces files of the same names" with scenarios {
-  file = "club/set-7-1-0-0-{each("keys", "sheets")}.html"
-  with_tool(() => {
-    write_file(file, "stale")
-    expect run_command("--easy 1 --seed 7 --out club").exit_code == 0
-    expect read_file(file) is some(html) and html.starts_with("<!doctype html>")
-  })
-}
-
-test "a set's keys are saved first, and nothing is listed unless both files are" with scenarios {
-  blocked = each("keys", "sheets")
-  with_tool(() => {
-    write_file("club/set-7-1-0-0-{blocked}.html/in-the-way", "")
-    failed = run_command("--easy 1 --seed 7 --out club")
-    expect failed.exit_code == 1 and failed.stdout == ""
-    expect failed.stderr.contains("set-7-1-0-0-{blocked}.html")
-    expect (read_file("club/set-7-1-0-0-keys.html") is not none) == (blocked == "sheets")
-    expect read_file("club/set-7-1-0-0-sheets.html") is none
-  })
-}
-
 test "a set that isn't of 1 to 40 sheets is refused with that range" with scenarios {
   with_tool(() => {
     for counts in ["--easy 20 --hard 21", "--medium 0", "--easy 40 --medium 40 --hard 40"] {
@@ -302,29 +261,6 @@ test "--example with --out saves the example, and the plain sheet's key" with sc
   })
 }
 
-test "an example replaces an older example, and never a plain sheet" with scenarios {
-  with_tool(() => {
-    write_file("club/easy-455-example.svg", "stale")
-    expect run_command("--seed 455 --level easy --out club")
-      == CommandResult { stdout: "Saved easy-455-sheet.svg and easy-455-key.svg in club\n" }
-    expect read_file("club/easy-455-example.svg") == "stale"
-
-    expect run_command("--example --seed 455 --level easy --out club").exit_code == 0
-    expect read_file("club/easy-455-example.svg") == example_sheet(455, :easy)
-    expect read_file("club/easy-455-sheet.svg") == sheet.draw(Puzzle.new(455, :easy))
-  })
-}
-
-test "if its folder or its key can't be saved, no example is" with scenarios {
-  (in_the_way, named) = each(("club", "club"), ("club/easy-455-key.svg/x", "easy-455-key.svg"))
-  with_tool(() => {
-    write_file(in_the_way, "a file\n")
-    failed = run_command("--example --seed 455 --level easy --out club")
-    expect failed.exit_code == 1 and failed.stdout == "" and failed.stderr.contains(named)
-    expect read_file("club/easy-455-example.svg") is none
-  })
-}
-
 test "--example is refused with --key or a set, and nothing is saved" with scenarios {
   with_tool(() => {
     expect run_command("--example --key --seed 455 --level easy")
@@ -389,5 +325,105 @@ test "--help explains the example" with scenarios {
     for words in ["--example", "picture A done", "ends in example", "picture A is the impostor"] {
       expect help.contains(words)
     }
+  })
+}
+
+// A command that saves two files in club/, and what it lists before it says so.
+data Saving { arguments: Text, questions: OutputFile, answers: OutputFile, listing: Text = "" }
+
+type Saved = sheet | example | one_sheet_set | larger_set
+
+fn Saving.of(saved: Saved) -> Saving {
+  match saved {
+    :sheet => Saving {
+      arguments: "--seed 7 --level easy --out club",
+      questions: OutputFile {
+        name: "easy-7-sheet.svg",
+        contents: sheet.draw(Puzzle.new(7, :easy)),
+      },
+      answers: OutputFile { name: "easy-7-key.svg", contents: key.draw(Puzzle.new(7, :easy)) },
+    }
+    :example => Saving {
+      arguments: "--example --seed 455 --level easy --out club",
+      questions: OutputFile { name: "easy-455-example.svg", contents: example_sheet(455, :easy) },
+      answers: OutputFile { name: "easy-455-key.svg", contents: key.draw(Puzzle.new(455, :easy)) },
+    }
+    :one_sheet_set => Saving.of_set(
+      "--medium 1 --seed 0 --out club",
+      "set-0-0-1-0",
+      SheetSet.new(0, Counts { easy: 0, medium: 1, hard: 0 }),
+    )
+    :larger_set => Saving.of_set(
+      "--easy 2 --seed 7 --out club",
+      "set-7-2-0-0",
+      SheetSet.new(7, Counts { easy: 2, medium: 0, hard: 0 }),
+    )
+  }
+}
+
+fn Saving.of_set(arguments: Str, name: Str, set: SheetSet) -> Saving {
+  lines = List.filled_by(set.puzzles.size, i => {
+    "Sheet {i + 1}: seed {set.puzzles[i].seed}, level {set.puzzles[i].level}\n"
+  })
+
+  Saving {
+    arguments,
+    questions: OutputFile { name: "{name}-sheets.html", contents: booklet.sheets(set) },
+    answers: OutputFile { name: "{name}-keys.html", contents: booklet.keys(set) },
+    listing: lines.join(""),
+  }
+}
+
+// The name of either file or of both, in the order that they're saved.
+fn Saving.each_choice_of_names(self) -> List<Text> {
+  choices: List<List<Text>> = [[@answers.name], [@questions.name], [@answers.name, @questions.name]]
+  choices[each(0..choices.size)]
+}
+
+test "saving replaces files of the same names" with scenarios {
+  set_time_limit(120s)
+  saving = Saving.of(each(Saved.all))
+  stale = saving.each_choice_of_names()
+  with_tool(() => {
+    for name in stale { write_file("club/{name}", "stale\n") }
+    said = "{saving.listing}Saved {saving.questions.name} and {saving.answers.name} in club\n"
+    expect run_command(saving.arguments) == CommandResult { stdout: said }
+    expect read_file("club/{saving.questions.name}") == saving.questions.contents
+    expect read_file("club/{saving.answers.name}") == saving.answers.contents
+  })
+}
+
+test "an example and a plain sheet never replace each other" with scenarios {
+  with_tool(() => {
+    write_file("club/easy-455-example.svg", "stale")
+    expect run_command("--seed 455 --level easy --out club")
+      == CommandResult { stdout: "Saved easy-455-sheet.svg and easy-455-key.svg in club\n" }
+    expect read_file("club/easy-455-example.svg") == "stale"
+
+    expect run_command("--example --seed 455 --level easy --out club").exit_code == 0
+    expect read_file("club/easy-455-sheet.svg") == sheet.draw(Puzzle.new(455, :easy))
+  })
+}
+
+test "the answers are saved first, and nothing is printed unless both files are" with scenarios {
+  set_time_limit(120s)
+  saving = Saving.of(each(Saved.all))
+  blocked = saving.each_choice_of_names()
+  with_tool(() => {
+    for name in blocked { write_file("club/{name}/a", "in the way\n") }
+    failed = run_command(saving.arguments)
+    expect failed.exit_code == 1 and failed.stdout == "" and failed.stderr.contains(blocked[0])
+    expect (read_file("club/{saving.answers.name}") is none) == blocked.has(saving.answers.name)
+    expect read_file("club/{saving.questions.name}") is none
+  })
+}
+
+test "if the folder can't be made, the command fails and saves no sheet" with scenarios {
+  saving = Saving.of(each(Saved.all))
+  with_tool(() => {
+    write_file("club", "a file\n")
+    failed = run_command(saving.arguments)
+    expect failed.exit_code == 1 and failed.stdout == "" and failed.stderr.contains("club")
+    expect read_file("club/{saving.questions.name}") is none
   })
 }
