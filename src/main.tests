@@ -7,6 +7,17 @@ import ./sheet_set { Counts }
 
 fn with_tool(scene: fn()) { scenarios.run(main, autostart: false, scene) }
 
+fn refusal(message: Str) -> CommandResult {
+  CommandResult { exit_code: 2, stderr: "mirror-puzzle: {message} (see --help)\n" }
+}
+
+fn example_sheet(seed: u32, level: Level) -> Text {
+  puzzle = Puzzle.new(seed, level)
+  sheet.draw(puzzle, Example.of(puzzle) else panic("picture A is real"))
+}
+
+// A single sheet and its key.
+
 test "a seed always gives the same sheet, and another seed gives another" with scenarios {
   with_tool(() => {
     first = run_command("--seed 7")
@@ -17,7 +28,7 @@ test "a seed always gives the same sheet, and another seed gives another" with s
 }
 
 // test/same_puzzles.sh holds many more seeds to their shapes as well.
-test "a seed has the answers that it had in earlier builds" with scenarios {
+test "a seed has the same answers in every build" with scenarios {
   (level, kept) = each(
     ("easy", "2-7 from 4, 2-6 from 8, 5-8 from 2, 1-5 from 3, impostor, 3-7 from 1"),
     ("medium", "1-7 from 4, 3-10 from 12, 1-7 from 10, 1-8 from 4, impostor, 6-12 from 3"),
@@ -86,6 +97,8 @@ test "without a level the sheet is medium, and --out saves it with its own key" 
   })
 }
 
+// Mistakes in asking for a single sheet or a key.
+
 test "a wrong command line is refused" with scenarios {
   with_tool(() => {
     for arguments in [
@@ -103,8 +116,11 @@ test "a wrong command line is refused" with scenarios {
   })
 }
 
-fn refusal(message: Str) -> CommandResult {
-  CommandResult { exit_code: 2, stderr: "mirror-puzzle: {message} (see --help)\n" }
+test "a seed that's too large is refused with the range" with scenarios {
+  with_tool(() => {
+    expect run_command("--seed 4294967296 --out club")
+      == refusal("--seed must be from 0 to 4294967295")
+  })
 }
 
 test "--key says that it needs both the seed and the level, and where they are" with scenarios {
@@ -147,6 +163,8 @@ test "--key prints the key that's named in full, or nothing" (seed: u32?, level:
     }
   })
 }
+
+// A set.
 
 test "a set is saved as two files, and its sheets are listed" with scenarios {
   set_time_limit(120s)
@@ -201,6 +219,15 @@ test "a set that isn't of 1 to 40 sheets is refused with that range" with scenar
   })
 }
 
+test "a set's counts are refused before anything else that's wrong with it" with scenarios {
+  with_tool(() => {
+    expect run_command("--hard 2.5 --key --level easy")
+      == refusal("--hard has to be a whole number, and a set has 1 to 40 sheets")
+    expect run_command("--easy 30 --medium 11 --key --level easy")
+      == refusal("the counts have to add up to a set of 1 to 40 sheets")
+  })
+}
+
 test "a set's refusal names the first of --key, --level and --out that's at fault" with scenarios {
   count = each("--easy 3", "--medium 1", "--hard 40")
   with_tool(() => {
@@ -229,10 +256,7 @@ test "--help explains sets" with scenarios {
   })
 }
 
-fn example_sheet(seed: u32, level: Level) -> Text {
-  puzzle = Puzzle.new(seed, level)
-  sheet.draw(puzzle, Example.of(puzzle) else panic("picture A is real"))
-}
+// An example.
 
 test "--example prints the sheet with picture A done" with scenarios {
   with_tool(() => {
@@ -295,18 +319,22 @@ test "any other mistake gets the message that it gets without --example" with sc
 }
 
 test "--example is refused for a seed whose picture A is the impostor" with scenarios {
-  (level, seed) = each(("easy", 2), ("medium", 9), ("hard", 2))
+  (arguments, name) = each(
+    ("--seed 2 --level easy", "easy-2"),
+    ("--seed 9 --level medium", "medium-9"),
+    ("--seed 9", "medium-9"),
+    ("--seed 2 --level hard", "hard-2"),
+  )
+
   with_tool(() => {
     for out in ["", " --out club"] {
-      expect run_command("--example --seed {seed} --level {level}{out}")
+      expect run_command("--example {arguments}{out}")
         == refusal("--example can't go with this seed at this level, so try another")
     }
 
-    for page in ["key", "example", "sheet"] {
-      expect read_file("club/{level}-{seed}-{page}.svg") is none
-    }
+    for page in ["key", "example", "sheet"] { expect read_file("club/{name}-{page}.svg") is none }
 
-    expect run_command("--seed {seed} --level {level}").exit_code == 0
+    expect run_command(arguments).exit_code == 0
   })
 }
 
@@ -327,6 +355,8 @@ test "--help explains the example" with scenarios {
     }
   })
 }
+
+// Saving over what's already there.
 
 // A command that saves two files in club/, and what it lists before it says so.
 data Saving { arguments: Text, questions: OutputFile, answers: OutputFile, listing: Text = "" }

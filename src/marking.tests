@@ -31,7 +31,7 @@ fn one_sheet(seed: u32, level: Level) -> SheetSet {
   })
 }
 
-test "the row of easy 455 reads as the ticket says" {
+test "a row has a sheet's number, level and seed, and then each letter's answer" {
   [page] = pages(one_sheet(455, :easy)) else panic("one page is enough")
   expect read_table(page.xml()).map(cells => cells.join(" | ")) == [
     "Sheet | Level | Seed | A | B | C | D | E | F",

@@ -154,7 +154,7 @@ test "an example's numbers are the key's and make picture A, and the rest is the
   }
 }
 
-test "the ticket's three examples are printed with its numbers" {
+test "an example's numbers are printed in their own boxes, at each level" {
   (seed, level, move): (u32, Level, Move) = each(
     (455, :easy, Move { from: 2, to: 6, eye: 4 }),
     (455, :medium, Move { from: 5, to: 10, eye: 1 }),

@@ -34,7 +34,7 @@ fn printed_answers(seed: u32, level: Level) -> Set<Text> {
   answers
 }
 
-// The seed and level of each sheet, worked out as the ticket words it.
+// The seed and level of each sheet, found by trying one seed after another against printed keys.
 fn model(first_seed: u32, counts: Counts) -> List<(u32, Level)> {
   levels = List.filled(counts.easy, Level.easy)
     + List.filled(counts.medium, Level.medium)
