@@ -7,10 +7,11 @@
 # to the measure of a match changes only a few of their puzzles.
 set -eu
 
-# Prints the puzzles of a level, from one seed to another.
+# Prints the puzzles of a level, from one seed to another. The search for one has no limit on its
+# tries, so this checks that it ends soon.
 puzzles() {
   for seed in $(seq "$2" "$3"); do
-    "$PROGRAM" --level "$1" --seed "$seed" --out . > /dev/null
+    timeout 20 "$PROGRAM" --level "$1" --seed "$seed" --out . > /dev/null
     grep -ohE -e '<circle cx="[^"]*" cy="[^"]*"' -e '<polygon [^>]*>' "$1-$seed-sheet.svg"
     grep -A 1 -E '>(Mirror from .*|Impostor)<' "$1-$seed-key.svg" | grep -oE '>[^<]+<'
   done
@@ -51,4 +52,12 @@ ROWS
 
 status=0
 for id in $checks; do wait "$id" || status=1; done
+
+# No two seeds or levels give the same drawings.
+for page in ./*-sheet.svg; do grep '^<polygon' "$page" | cksum; done > sums
+if [ "$(sort -u sums | wc -l)" -ne 780 ]; then
+  echo "There aren't 780 different sheets."
+  status=1
+fi
+
 exit $status
