@@ -11,6 +11,10 @@ const page_width = 210.0
 const page_height = 279.0
 pub const margin = 12.0
 
+// The baselines of a page's heading, and of the first line of the words below it.
+pub const heading_y = 20.0
+pub const intro_y = 29.5
+
 pub const dark = "#22252b"
 pub const gray = "#6b7280"
 pub const pale = "#c5cad3"
@@ -137,7 +141,7 @@ pub fn sheet_label(x: F64, y: F64, sheet_number: Int?) -> Html {
 // A whole SVG image. It has its own margins, and a browser that added more would print it on two
 // pages.
 pub fn page(title: Str, foot_words: Str, content: Html) -> Html {
-  heading = text(margin, 20.0, title, TextStyle { size: 6.6, is_bold: true })
+  heading = text(margin, heading_y, title, TextStyle { size: 6.6, is_bold: true })
   footer = text(page_width - margin, page_height - 7.5, foot_words, TextStyle {
     size: 2.8,
     anchor: :end,

@@ -4,6 +4,9 @@ import ./master { view }
 import ./puzzle { Puzzle }
 import ./written_answer { WrittenAnswer }
 
+// The example is picture A. The claims below say so with a 0 of their own, as a check on this one.
+pub const example_slot = 0
+
 // What's written in the boxes of picture A.
 pub data Example { from: Mark, to: Mark, look_from: Mark }
 
@@ -33,7 +36,7 @@ pub fn Example.of(puzzle: Puzzle) -> Example? uses nothing {
       )
   }
 
-  :real(mirror) = puzzle.targets[0].answer else return none
+  :real(mirror) = puzzle.targets[example_slot].answer else return none
   written = WrittenAnswer.of(puzzle.master.border, mirror)
   Example { from: written.ends.from, to: written.ends.to, look_from: written.look_from }
 }

@@ -8,7 +8,14 @@ import ./master { Master }
 import ./puzzle { Answer, Puzzle, Target }
 import ./written_answer { WrittenAnswer }
 
+// Where things are on the page, in millimeters from its top left corner.
+const sheet_label_x = 172.0
+const cards_top = 44.0
+
+// A card has the diagram and the picture side by side. Their centers are from the card's corner.
 const card_height = 73.0
+const diagram_center: Point = Point { x: 27.0, y: 44.0 }
+const picture_center: Point = Point { x: 72.0, y: diagram_center.y }
 const scale = 0.5
 
 const legend: [Str] = [
@@ -89,17 +96,17 @@ fn scaled(content: Html) -> Html { "<g transform=\"scale({number(scale)})\">\n{c
 fn card(master: Master, target: Target) -> Html {
   Html.join([
     caption(master.border, target.answer),
-    drawing.placed(27.0, 44.0, scaled(diagram(master, target.answer))),
-    drawing.placed(72.0, 44.0, scaled(drawing.centered(target.picture))),
+    drawing.placed(diagram_center.x, diagram_center.y, scaled(diagram(master, target.answer))),
+    drawing.placed(picture_center.x, picture_center.y, scaled(drawing.centered(target.picture))),
   ])
 }
 
 pub fn page(puzzle: Puzzle, sheet_number: Int?) -> Html uses markup.any_html {
   cards = puzzle.targets.map(target => card(puzzle.master, target))
   content = Html.join([
-    drawing.sheet_label(172.0, 20.0, sheet_number),
-    drawing.paragraph(margin, 29.5, legend, TextStyle { size: 3.6 }),
-    drawing.card_grid(cards, 44.0, card_height),
+    drawing.sheet_label(sheet_label_x, drawing.heading_y, sheet_number),
+    drawing.paragraph(margin, drawing.intro_y, legend, TextStyle { size: 3.6 }),
+    drawing.card_grid(cards, cards_top, card_height),
   ])
 
   drawing.page("Where does the mirror go? The key", drawing.foot(puzzle), content)

@@ -159,7 +159,7 @@ test "every answer that a card could have is drawn right, and leaves room for th
       answer,
     }))
 
-    grid = drawing.card_grid(cards, 44.0, card_height)
+    grid = drawing.card_grid(cards, cards_top, card_height)
     paper = Layout.of(drawing.page("Test", drawing.foot(puzzle), grid).xml())
     proofreader.check_page(paper)
     for printed in paper.cards { check_against_caption(printed) }

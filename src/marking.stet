@@ -89,7 +89,7 @@ pub fn pages(set: SheetSet) -> List<Html> uses markup.any_html {
   rows = List.filled_by(set.puzzles.size, i => row(set.puzzles[i], i + 1))
   rows.chunks(rows_per_page).map(batch => {
     content = Html.join([
-      drawing.paragraph(margin, 29.5, legend, TextStyle { size: 3.6 }),
+      drawing.paragraph(margin, drawing.intro_y, legend, TextStyle { size: 3.6 }),
       grid([headings()] + batch),
     ])
 

@@ -1,10 +1,16 @@
 // The page that each child gets. The figure and the pictures are all at full size.
 import markup
 import ./drawing { TextStyle, card_width, gray, margin }
-import ./example { Example }
+import ./example { Example, example_slot }
 import ./geometry { Point }
 import ./picture { Picture, max_picture_width }
 import ./puzzle { Puzzle }
+
+// Where things are on the page, in millimeters from its top left corner.
+const ring_center: Point = Point { x: 158.0, y: 50.0 }
+const warning_y = 72.0
+const name_y = 87.0
+const cards_top = 92.0
 
 const card_height = 57.0
 
@@ -64,16 +70,16 @@ pub fn page(puzzle: Puzzle, sheet_number: Int?, example: Example? = none) -> Htm
   ])
 
   cards = List.filled_by(puzzle.targets.size, i => {
-    card(puzzle.targets[i].picture, if i == 0 { example } else { none })
+    card(puzzle.targets[i].picture, if i == example_slot { example } else { none })
   })
 
   content = Html.join([
-    drawing.paragraph(margin, 29.5, instructions, TextStyle { size: 3.8 }),
-    drawing.paragraph(margin, 72.0, warning, TextStyle { size: 3.8, is_bold: true }),
-    name_line(87.0),
-    drawing.sheet_label(margin + card_width + 3.0, 87.0, sheet_number),
-    drawing.placed(158.0, 50.0, master),
-    drawing.card_grid(cards, 92.0, card_height),
+    drawing.paragraph(margin, drawing.intro_y, instructions, TextStyle { size: 3.8 }),
+    drawing.paragraph(margin, warning_y, warning, TextStyle { size: 3.8, is_bold: true }),
+    name_line(name_y),
+    drawing.sheet_label(margin + card_width + 3.0, name_y, sheet_number),
+    drawing.placed(ring_center.x, ring_center.y, master),
+    drawing.card_grid(cards, cards_top, card_height),
   ])
 
   drawing.page("Where does the mirror go?", drawing.foot(puzzle), content)

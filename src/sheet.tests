@@ -50,7 +50,7 @@ test "a sheet is laid out at full size, and its cards differ only in their pictu
 }
 
 test "the largest picture stays on its card, and off the answer boxes" {
-  cards = drawing.card_grid(List.filled(6, card(blocks.largest_picture())), 92.0, card_height)
+  cards = drawing.card_grid(List.filled(6, card(blocks.largest_picture())), cards_top, card_height)
   foot = drawing.foot(Puzzle.new(1, :easy))
   proofreader.check_page(Layout.of(drawing.page("Test", foot, cards).xml()))
 }
@@ -170,7 +170,8 @@ test "an example's numbers are printed in their own boxes, at each level" {
 test "an example's word and its widest numbers have room beside the largest picture" {
   var cards = List.filled(6, card(blocks.largest_picture()))
   cards[0] = card(blocks.largest_picture(), Example { from: 10, to: 16, look_from: 13 })
-  page = Layout.of(drawing.page("Test", "Test", drawing.card_grid(cards, 92.0, card_height)).xml())
+  page =
+    Layout.of(drawing.page("Test", "Test", drawing.card_grid(cards, cards_top, card_height)).xml())
   proofreader.check_page(without_numbers(page))
   expect read_example(page.cards[0]) == Move { from: 10, to: 16, eye: 13 }
 }
