@@ -5,7 +5,11 @@
 //
 // A scan covers a little more than its picture, and never less. So a match may be overrated, by
 // about a point, but it's never missed.
-part between_steps, covering, either_order
+//
+// Other modules rely on one claim, that `look_alike` gives `can_match`. The claims on `Scan.of`,
+// whose terms are in covering.stet, tie a scan to its picture. The claims on private functions, and
+// all of the other parts, are steps toward those.
+part between_steps, covering, either_order, matching
 
 import ./figure { Color, Piece, total_area }
 import ./geometry { Point, Polygon }
@@ -236,41 +240,15 @@ pub spec fn can_match(a: Scan, b: Scan, percent: Int) -> Bool {
   }
 }
 
-proof fn covers_itself(spans: [Span], count: Int) {
-  require 0 <= count <= spans.size
-  claim common_area(spans[..count], spans, 0) == spans[..count].sum(span => span.length())
-
-  if count > 0 { covers_itself(spans, count - 1) }
-}
-
 // Whether the two can be laid so that this much of the larger one has the same color in both.
 pub fn look_alike(a: Scan, b: Scan, percent: Percent) -> Bool {
-  claim result == any shift: Int { match_at(a, b, percent, shift, 1) }
-
-  // Nor is a match missed between two steps, at any fraction of the way.
-  claim every shift: Int, parts: Int {
-    if parts > 0 and match_at(a, b, percent, shift, parts) { result }
-  } by {
-    spec goal = percent * max(a.area, b.area)
-    whole_steps_are_enough(a.spans, b.spans, shift, parts, goal)
-    whole_steps_are_enough(a.spans, upside_down(b.spans), shift, parts, goal)
-  }
-
-  // Nor does it matter which of the two lies on top.
-  claim every shift: Int, parts: Int {
-    if parts > 0 and match_at(b, a, percent, shift, parts) { result }
-  } by {
-    spec goal = percent * max(a.area, b.area)
-    either_can_slide(a.spans, b.spans, shift, parts)
-    whole_steps_are_enough(a.spans, b.spans, -shift, parts, goal)
-    whole_steps_are_enough(a.spans, upside_down(b.spans), shift, parts, goal)
-  }
-
+  // Callers rely on this. No match is missed, at any slide, either way up or with either on top.
   claim result == can_match(a, b, percent)
 
-  // Whatever the measure, the same picture twice is never let through, even upside down.
+  // This checks `can_match` itself: the same picture twice always matches, even upside down.
   claim if a.area == b.area and (a.spans == b.spans or a.spans == upside_down(b.spans)) { result }
 
+  proof whole_steps_decide(a, b, percent)
   proof covers_itself(a.spans, a.spans.size)
   wanted = (percent * max(a.area, b.area)).ceil_div(100)
   can_slide_to_share(a.spans, b.spans, wanted)
