@@ -2,16 +2,25 @@
 // edges enter and leave its columns.
 part of likeness
 
-// In this file, a point's x is in columns and its y is in steps.
+// This file has numbers of its own, so that a slip in the code's can't change what's claimed.
+// A column has a span for each of the six colors.
+const spans_per_column = 6
+
+// A scan covers 60 mm, the border's width: out from the mirror, and each way along it.
+const reach_in_columns = 600
+const reach_x = 600.0
+const reach_y = 6000.0
+
+// In this file, a point's x is in columns of 0.1 mm, and its y is in steps of 0.01 mm.
 spec fn on_scan(corner: Point) -> Point { Point { x: 10.0 * corner.x, y: 100.0 * corner.y } }
 
 // Whether the edge runs over this x. That leaves out one that's upright but for rounding, and one
 // that's more than a border's width away.
 spec fn runs_over(left: Point, right: Point, x: F64) -> Bool {
-  0.0 <= left.x <= x < right.x <= 600.0
+  0.0 <= left.x <= x < right.x <= reach_x
     and right.x - left.x >= 1e-12
-    and left.y.abs() <= 6000.0
-    and right.y.abs() <= 6000.0
+    and left.y.abs() <= reach_y
+    and right.y.abs() <= reach_y
 }
 
 spec fn height_at(left: Point, right: Point, x: F64) -> F64 {
@@ -42,15 +51,17 @@ spec fn is_inside(shape: Polygon, x: F64, y: F64) -> Bool {
 }
 
 spec fn is_in_column(x: F64, column: Int) -> Bool {
-  0 <= column < 600 and F64(column) <= x < F64(column + 1)
+  0 <= column < reach_in_columns and F64(column) <= x < F64(column + 1)
 }
 
 // A millionth of a step is allowed for the rounding of floats.
 spec fn Span.reaches(self, y: F64) -> Bool { F64(@top) - 1e-6 <= y <= F64(@bottom) + 1e-6 }
 
 spec fn has_color_at(spans: [Span], color: Color, x: F64, y: F64) -> Bool {
-  any column in 0..600 {
-    is_in_column(x, column) and spans.get(6 * column + Int(color)) is some(span) and span.reaches(y)
+  any column in 0..reach_in_columns {
+    is_in_column(x, column)
+      and spans.get(spans_per_column * column + Int(color)) is some(span)
+      and span.reaches(y)
   }
 }
 
@@ -97,9 +108,10 @@ proof fn edge_meets_its_ends(left: Point, right: Point, x: F64) {
 
 spec fn is_between(one: F64, y: F64, other: F64) -> Bool { one <= y <= other or other <= y <= one }
 
+// No edge that `runs_over` allows is as steep as 1e17: it rises 12,000 at most, in 1e-12 or more.
 proof fn line_keeps_order(left: Point, slope: F64, a: F64, b: F64) {
-  require 0.0 <= left.x <= 600.0, left.y.abs() <= 6000.0, slope.abs() <= 1e17
-  require 0.0 <= a <= b <= 600.0
+  require 0.0 <= left.x <= reach_x, left.y.abs() <= reach_y, slope.abs() <= 1e17
+  require 0.0 <= a <= b <= reach_x
   claim if slope >= 0.0 {
     left.y + slope * (a - left.x) <= left.y + slope * (b - left.x)
   }
@@ -110,7 +122,7 @@ proof fn line_keeps_order(left: Point, slope: F64, a: F64, b: F64) {
 }
 
 proof fn edge_never_turns_back(left: Point, right: Point, from: F64, x: F64, to: F64) {
-  require runs_over(left, right, x), 0.0 <= from <= x <= to <= 600.0
+  require runs_over(left, right, x), 0.0 <= from <= x <= to <= reach_x
   claim is_between(
     height_at(left, right, from),
     height_at(left, right, x),

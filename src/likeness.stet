@@ -19,8 +19,12 @@ import ./picture { Picture }
 const columns_per_mm = 10.0
 const steps_per_mm = 100.0
 
-// A place along the mirror, in steps. No piece is a border's width from the middle.
+// No piece is farther from its mirror, or along it from the middle, than the border's width of
+// 60 mm. These are that width in columns and in steps.
+const max_column = 600
 const max_step = 6000
+
+// A place along the mirror, in steps.
 type Step = Int where -max_step <= it <= max_step
 
 // The stretch of a column that one color reaches. A color has one convex piece, so it has one
@@ -41,7 +45,7 @@ fn to_step(whole: F64) -> Step {
 }
 
 fn to_column(whole: F64) -> Size {
-  whole.to_int(0, 600) else panic("a piece is inside the border")
+  whole.to_int(0, max_column) else panic("a piece is inside the border")
 }
 
 fn Span.stretch(edit self, one: F64, other: F64) {
@@ -84,7 +88,7 @@ fn cover(edit spans: List<Span>, color: Color, left: Point, right: Point) {
         has_color_at(spans, color, x, y)
       }
     } by {
-      ends_are_enough(spans[6 * column + Int(color)], left, right, column, x, y)
+      ends_are_enough(spans[spans_per_column * column + Int(color)], left, right, column, x, y)
     }
 
     enters = leaves

@@ -21,7 +21,7 @@ fn likeness(a: [Piece], b: [Piece]) -> Int {
 // A red block that's 30 mm tall, on a green one that's 10 mm tall.
 const tower: List<Piece> = [block(:red, 0.0, 0.0, 10.0, 30.0), block(:green, 0.0, 30.0, 10.0, 40.0)]
 
-expect Color.all.size == 6
+expect Color.all.size == spans_per_column
 
 test "sliding a picture or turning it upside down doesn't disguise it" {
   expect likeness(tower, [block(:red, 0.0, -20.3, 10.0, 9.7), block(:green, 0.0, 9.7, 10.0, 19.7)])
