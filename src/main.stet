@@ -86,6 +86,9 @@ fn run(options: Options) {
       and (options.seed is none or options.seed == shown.seed)
   }
 
+  // A seed that the program picks for an example is never refused.
+  claim if options.seed is none { puzzle_with_example never failed }
+
   match options.request() {
     :sheet(seed, level, folder) =>
       print_or_save_sheet(Puzzle.new(given_or_fresh(seed), level), none, folder)
