@@ -143,9 +143,11 @@ fn choose_targets(
 
   var targets = List<Target>(), true_builds = List<List<Role>>()
   for mirror in mirrors {
-    // The targets that are chosen so far keep every rule of a whole sheet.
+    // The targets that are chosen so far differ, and have the impostor once its slot is filled.
     invariant targets.size < target_count and all_differ(targets)
     invariant impostor_count(targets) == if targets.size > impostor_slot { 1 } else { 0 }
+
+    // Each of them is fair, too.
     invariant every target in targets { is_fair(target, master.figure, master.border) }
 
     // Swapping colors changes a build but not an outline. So the build of the true view is used up

@@ -119,6 +119,8 @@ pub fn SheetSet.new(first_seed: u32, counts: Counts) -> SheetSet uses nothing {
     invariant (if index == 0 { seed } else { puzzles[0].seed }) == first_seed
     invariant if index > 0 { seed == puzzles[index - 1].seed +% 1 }
     invariant skip_only_clashes(puzzles)
+
+    // The sheets that are chosen so far have their levels in order.
     invariant every i, kept in puzzles { kept.level == counts.level_at(i) }
 
     puzzle = next_puzzle(seed, counts.level_at(index), puzzles.last_items(neighbor_count))
